@@ -1,0 +1,20 @@
+# Notes
+
+## Open questions
+- **What makes equipment fail?** SPEC.md doesn't say. The planner lists the breakdowns along with
+  its invented weather, so that every upgrade is tried against the same bad luck.
+- **Who is responsible when failures overlap?** Of a village's chains to the gateway, we take the
+  one with the fewest failures, and blame its failure nearest the gateway. So mending what was
+  blamed may only uncover another failure. To value an upgrade, run the season again with it.
+- **Does a breakdown count as shutting down?** We say that it does, so a repaired solar tower also
+  waits for its recovery charge. That wait is blamed on its battery.
+
+## Rules that must always hold
+1. **Service.** A village has service exactly when a chain of powered towers and working links
+   reaches the gateway.
+2. **Recovery.** A tower that shut down restarts only at its recovery charge.
+3. **Counted once.** Each village's lost minutes are counted once, however many failures overlap.
+4. **Fair blame.** Every lost minute is traced to one tower or link, which really was down then.
+5. **No free energy.** A tower never runs on energy that it doesn't have, and a battery never holds
+   more than its capacity.
+6. **Safe trails.** The technician never walks a closed trail, and nothing is repaired from afar.

@@ -18,3 +18,7 @@
 5. **No free energy.** A tower never runs on energy that it doesn't have, and a battery never holds
    more than its capacity.
 6. **Safe trails.** The technician never walks a closed trail, and nothing is repaired from afar.
+
+## Other rules
+- Links carry traffic both ways, and traffic finds another chain at once.
+- If chains tie for the fewest failures, a tower is blamed before a link, and then the lowest id.

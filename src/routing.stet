@@ -1,0 +1,217 @@
+// Finds the best chain from the gateway to each tower, and what to blame if that chain is down.
+
+part routing_proof
+
+// A position in the network's list of towers.
+pub type TowerId = Size
+
+// A position in the network's list of links.
+pub type LinkId = Size
+
+// A speed, in megabits a second.
+pub type Mbps = u32 where it >= 1
+
+pub type TowerState = powered | flat | broken
+pub type LinkState = working(Mbps) | faded | broken
+
+// The state of every tower and link during one minute.
+pub data Conditions { towers: List<TowerState>, links: List<LinkState> }
+
+// The tower or link that's responsible for lost service, and what was wrong with it.
+pub type Cause =
+  | flat_battery(TowerId)
+  | broken_tower(TowerId)
+  | rain_fade(LinkId)
+  | broken_link(LinkId)
+
+// What a chain delivers: the speed of its slowest link, or else how many of its towers and links
+// are down, and which of those is nearest the gateway. A tower with no chain at all is `isolated`.
+pub type Service = served(Mbps) | cut_off(failures: Int, cause: Cause) | isolated
+
+// The two towers that a link joins. It carries traffic both ways.
+pub data Ends { from: TowerId, to: TowerId }
+
+pub fn Ends.has(self, tower: TowerId) -> Bool { @from == tower or @to == tower }
+
+fn Ends.opposite(self, tower: TowerId) -> TowerId {
+  if @from == tower { @to } else { @from }
+}
+
+// The shape of a network, which doesn't change during a season.
+pub type Mesh {
+  pub readonly gateway: TowerId,
+  pub readonly uplink: Mbps,
+  pub readonly links: List<Ends>,
+  pub readonly links_at: List<List<LinkId>>,
+}
+  claim @gateway < @links_at.size
+  claim every ends in @links { ends.from < @links_at.size and ends.to < @links_at.size }
+  claim every tower, ids in @links_at {
+    every id in ids { id < @links.size and @links[id].has(tower) }
+  }
+  claim every id, ends in @links { @links_at[ends.from].has(id) and @links_at[ends.to].has(id) }
+
+pub fn Mesh.new(tower_count: Size, links: [Ends], gateway: TowerId, uplink: Mbps) -> Mesh {
+  require gateway < tower_count
+  require every ends in links { ends.from < tower_count and ends.to < tower_count }
+  claim result.gateway == gateway and result.uplink == uplink and result.links == links
+  claim result.links_at.size == tower_count
+
+  var links_at = List.filled(tower_count, List<LinkId>())
+  for id, ends in links {
+    links_at[ends.from].push(id)
+    links_at[ends.to].push(id)
+  }
+
+  Mesh { gateway, uplink, links, links_at }
+}
+
+// Says whether a working link joins two towers.
+spec fn Mesh.joins(self, now: Conditions, a: Int, b: Int) -> Bool {
+  any id, ends in @links {
+    now.links.get(id) is some(:working(_))
+      and ((ends.from == a and ends.to == b) or (ends.from == b and ends.to == a))
+  }
+}
+
+// Says whether `chain` leads from the gateway to `tower` by powered towers and working links.
+spec fn Mesh.is_chain(self, now: Conditions, chain: [Int], tower: Int) -> Bool {
+  chain.size > 0
+    and chain[0] == @gateway
+    and chain[chain.size - 1] == tower
+    and (every stop in chain { now.towers.get(stop) is some(:powered) })
+    and (every i in 1..chain.size { @joins(now, chain[i - 1], chain[i]) })
+}
+
+spec data Chain { towers: List<Int> }
+
+pub spec fn Mesh.has_chain(self, now: Conditions, tower: Int) -> Bool {
+  any chain: Chain { @is_chain(now, chain.towers, tower) }
+}
+
+// Says whether the tower or link that `cause` names is down in the way that it says.
+pub spec fn Conditions.shows(self, cause: Cause) -> Bool {
+  match cause {
+    :flat_battery(tower) => @towers.get(tower) is some(:flat)
+    :broken_tower(tower) => @towers.get(tower) is some(:broken)
+    :rain_fade(link) => @links.get(link) is some(:faded)
+    :broken_link(link) => @links.get(link) is some(:broken)
+  }
+}
+
+// Returns what each tower's best chain delivers.
+pub fn Mesh.route(self, now: Conditions) -> List<Service> {
+  require now.towers.size == @links_at.size, now.links.size == @links.size
+  claim result.size == @links_at.size
+
+  // **Service.**
+  claim every tower, service in result { (service is :served(_)) == @has_chain(now, tower) }
+
+  // **Fair blame.**
+  claim every service in result {
+    if service is :cut_off(_, cause) { now.shows(cause) }
+  }
+
+  proof chain_exists(self, now, Chain { towers: [@gateway] }, @gateway)
+  var best = List.filled(@links_at.size, Service.isolated)
+  best[@gateway] = Service.served(@uplink).through_tower(@gateway, now.towers[@gateway])
+
+  // These towers have found a better chain, and haven't yet offered it to their neighbors.
+  var improved = Deque<TowerId>()
+  improved.push_back(@gateway)
+  while improved.pop_front() is some(tower) {
+    invariant @is_sound(now, best) and improved.items().all(other => other < best.size)
+    invariant every other in 0..best.size {
+      improved.items().has(other) or @has_offered(now, best, other, @links_at[other])
+    }
+
+    @offer(now, tower, edit best, edit improved)
+  }
+
+  prove every tower in 0..best.size {
+    every chain: Chain {
+      if @is_chain(now, chain.towers, tower) { best[tower] is :served(_) }
+    }
+  } by {
+    chain_is_served(self, now, best, chain.towers, tower)
+  }
+
+  best
+}
+
+// Offers a tower's best chain to each of its neighbors, and queues those that take it.
+fn Mesh.offer(
+  self,
+  now: Conditions,
+  tower: TowerId,
+  edit best: List<Service>,
+  edit improved: Deque<TowerId>,
+) {
+  proved require now.towers.size == @links_at.size, now.links.size == @links.size
+  proved require tower < best.size, @is_sound(now, best)
+  proved require improved.items().all(other => other < best.size)
+  claim improved.items().all(other => other < best.size)
+  claim @is_sound(now, best) and @has_offered(now, best, tower, @links_at[tower])
+  claim only_improves(old best, best, improved.items())
+  claim every other in (old improved).items() { improved.items().has(other) }
+
+  service = best[tower]
+  for at, link in @links_at[tower] {
+    invariant @is_sound(now, best) and best[tower] == service
+    invariant @has_offered(now, best, tower, @links_at[tower][..at])
+    invariant improved.items().all(other => other < best.size)
+    invariant only_improves(old best, best, improved.items())
+    invariant every other in (old improved).items() { improved.items().has(other) }
+
+    neighbor = @links[link].opposite(tower)
+    offered =
+      service.through_link(link, now.links[link]).through_tower(neighbor, now.towers[neighbor])
+    if offered.beats(best[neighbor]) {
+      proof chain_grows(self, now, tower, neighbor)
+      best[neighbor] = offered
+      improved.push_back(neighbor)
+    }
+  }
+}
+
+fn Service.through_tower(self, tower: TowerId, state: TowerState) -> Service {
+  match state {
+    :powered => self
+    :flat => @through_failure(:flat_battery(tower))
+    :broken => @through_failure(:broken_tower(tower))
+  }
+}
+
+fn Service.through_link(self, link: LinkId, state: LinkState) -> Service {
+  match state {
+    :working(limit) => if self is :served(speed) { :served(min(speed, limit)) } else { self }
+    :faded => @through_failure(:rain_fade(link))
+    :broken => @through_failure(:broken_link(link))
+  }
+}
+
+fn Service.through_failure(self, failure: Cause) -> Service {
+  match self {
+    :served(_) => :cut_off(1, failure)
+    :cut_off(failures, cause) => :cut_off(failures + 1, cause)
+    :isolated => :isolated
+  }
+}
+
+fn Service.beats(self, other: Service) -> Bool {
+  match (self, other) {
+    (:served(speed), :served(other_speed)) => speed > other_speed
+    (:cut_off(failures, cause), :cut_off(other_failures, other_cause)) =>
+      (failures, cause.rank()) < (other_failures, other_cause.rank())
+    (:served(_), _) | (:cut_off(_, _), :isolated) => true
+    (:isolated, _) | (:cut_off(_, _), :served(_)) => false
+  }
+}
+
+// Breaks a tie between chains, so that the blame doesn't depend on the order of the search.
+fn Cause.rank(self) -> (Int, Size) {
+  match self {
+    :flat_battery(tower) | :broken_tower(tower) => (0, tower)
+    :rain_fade(link) | :broken_link(link) => (1, link)
+  }
+}

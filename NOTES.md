@@ -22,3 +22,5 @@
 ## Other rules
 - Links carry traffic both ways, and traffic finds another chain at once.
 - If chains tie for the fewest failures, a tower is blamed before a link, and then the lowest id.
+- The map is flat, every day has the same sunrise and sunset, and a clear sky's sun follows half a
+  sine wave between them. Overlapping clouds each block their share of the light that's left.

@@ -24,3 +24,7 @@
 - If chains tie for the fewest failures, a tower is blamed before a link, and then the lowest id.
 - The map is flat, every day has the same sunrise and sunset, and a clear sky's sun follows half a
   sine wave between them. Overlapping clouds each block their share of the light that's left.
+- A tower starts the season running, unless its charge is below its cutoff. It shuts down in the
+  first minute that it can't pay for without going below the cutoff.
+- A tower that's off or broken draws nothing, and its panels still charge its battery.
+- A tower may be on the mains, as a gateway in town would be. Mains power never fails.

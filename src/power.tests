@@ -1,0 +1,49 @@
+// A tower that uses 1 Wh a minute.
+fn supply_at(initial_wh: u32) -> Supply {
+  battery = Battery { capacity_wh: 100, cutoff_wh: 10, recovery_wh: 40, initial_wh }
+  Supply(:solar(Solar { panel_watts: 120, load_watts: 60, battery }))
+}
+
+// Passes a minute, and returns the tower's state during it and its charge afterward.
+fn Supply.pass(edit self, harvest_wh: u32, is_broken: Bool = false) -> (TowerState, Int) {
+  @step(to_joules(harvest_wh), is_broken)
+  (@state, @joules / 3600)
+}
+
+test "a tower runs down to its cutoff and no further" {
+  var supply = supply_at(11)
+  expect supply.pass(0) == (:powered, 10)
+  expect supply.pass(0) == (:flat, 10)
+}
+
+test "a flat tower waits for its recovery charge, however bright the sun" {
+  var supply = supply_at(9)
+  expect supply.pass(30) == (:flat, 39)
+  expect supply.pass(1) == (:flat, 40)
+  expect supply.pass(0) == (:powered, 39)
+  expect supply.pass(0) == (:powered, 38)
+}
+
+test "a broken tower charges, and needs its recovery charge once it's repaired" {
+  var supply = supply_at(30)
+  expect supply.pass(5, is_broken: true) == (:broken, 35)
+  expect supply.pass(5) == (:flat, 40)
+  expect supply.pass(0) == (:powered, 39)
+}
+
+test "a full battery spills what the tower doesn't use" {
+  var supply = supply_at(99)
+  expect supply.pass(50) == (:powered, 100)
+}
+
+test "panels make their share of their rating" {
+  expect supply_at(0).power.harvest(1.0) == 7200
+  expect supply_at(0).power.harvest(0.25) == 1800
+}
+
+test "a tower on the mains stops only while it's broken" {
+  var supply = Supply(:mains)
+  expect supply.pass(0, is_broken: true).0 == :broken
+  expect supply.pass(0).0 == :powered
+  expect supply.charge_wh() is none
+}

@@ -28,3 +28,9 @@
   first minute that it can't pay for without going below the cutoff.
 - A tower that's off or broken draws nothing, and its panels still charge its battery.
 - A tower may be on the mains, as a gateway in town would be. Mains power never fails.
+- There's one technician, who hears of a breakdown at once, and walks and works only in daylight.
+  A flat battery or a faded link gets no visit.
+- Each trip goes from the base to one tower and back. It's for the oldest breakdown whose trail is
+  open, and mends everything at that tower, turning back if the tower breaks again on the way home.
+- One closed crossing closes its whole trail. A technician who's on it waits there, and one who has
+  reached the tower goes on working.

@@ -34,3 +34,7 @@
   open, and mends everything at that tower, turning back if the tower breaks again on the way home.
 - One closed crossing closes its whole trail. A technician who's on it waits there, and one who has
   reached the tower goes on working.
+- Each village is served by one tower. A plan is refused if a village has no chain even when
+  everything works, since nothing could be blamed for that.
+- Equipment that's both broken and flat, or broken and faded, counts as broken.
+- A storm or a breakdown that starts after the season's end has no effect.

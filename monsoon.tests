@@ -1,0 +1,138 @@
+import ./src/ledger { Loss, Outage }
+import ./src/plan { Link, Tower, Village }
+import ./src/power { Battery, Power, Solar }
+import ./src/radio { Mode, Radio, RainLoss }
+import ./src/repairs { Breakdown, Part, RepairReport }
+import ./src/skies { point, six_to_six, storm_over }
+import ./src/trails { Crossing, Trail }
+import ./src/weather { Storm }
+
+// A shower slows this link above 10 mm an hour, and drops it above 30.
+fn link(from: Size, to: Size) -> Link {
+  modes = [Mode { mbps: 100, margin_db: 10.0 }, Mode { mbps: 10, margin_db: 30.0 }]
+  Link { from, to, radio: Radio { rain_loss: RainLoss { k: 1.0, alpha: 1.0 }, modes } }
+}
+
+// The gateway and two relays, 10 km apart. Each serves a village, and is an hour's walk away.
+fn line() -> Network {
+  trail = Trail { walk_minutes: 60, crossings: [] }
+  Network {
+    towers: List.filled_by(3, id => Tower { place: point(i32(id * 10_000)), power: :mains, trail }),
+    links: [link(0, 1), link(1, 2)],
+    villages: List.filled_by(3, tower => Village { tower, needs_mbps: 100 }),
+    gateway: 0,
+    uplink_mbps: 1000,
+  }
+}
+
+// It uses 1 Wh a minute, so its first charge lasts for 100 minutes.
+fn solar(panel_watts: u32) -> Power {
+  battery = Battery { capacity_wh: 2000, cutoff_wh: 100, recovery_wh: 200, initial_wh: 200 }
+  :solar(Solar { panel_watts, load_watts: 60, battery })
+}
+
+fn day(storms: [Storm] = [], breakdowns: [Breakdown] = []) -> Season {
+  Season { minutes: 1440, daylight: six_to_six, storms, breakdowns }
+}
+
+// Rain over one kilometer of the line.
+fn shower(east_m: i32, rain: u32, start: u32, end: u32) -> Storm {
+  Storm { ..storm_over(point(east_m), 500, rain), start, duration: end - start }
+}
+
+fn breaks(tower: Size, minute: u32, part: Part = :whole_tower) -> Breakdown {
+  Breakdown { minute, tower, part, work_minutes: 30 }
+}
+
+fn lost(report: Report) -> List<Int> { report.villages.map(village => village.lost_minutes) }
+
+test "a fine day loses nothing" { expect lost(simulate_season(line(), day())) == [0, 0, 0] }
+
+test "light rain slows the villages behind a link, and heavy rain cuts them off" {
+  report = simulate_season(line(), day([shower(5000, 20, 100, 140), shower(15_000, 40, 130, 160)]))
+  expect report.villages.map(village => village.slow_minutes) == [0, 40, 30]
+  expect lost(report) == [0, 0, 30]
+  expect report.villages[2].losses == [Loss { cause: :rain_fade(1), minutes: 30 }]
+}
+
+test "a drifting storm drops one link and then the next" {
+  storm = Storm { ..shower(0, 100, 0, 200), to: point(20_000), rain_radius_m: 160 }
+  expect simulate_season(line(), day([storm])).villages[2].outages == [
+    Outage { start: 2, end: 99, cause: :rain_fade(0) },
+    Outage { start: 102, end: 199, cause: :rain_fade(1) },
+  ]
+}
+
+test "failures that overlap are counted once" {
+  season = day([shower(5000, 40, 620, 640), shower(15_000, 40, 610, 700)], [breaks(1, 600)])
+  report = simulate_season(line(), season)
+  expect lost(report) == [0, 90, 100]
+  expect report.villages[2].losses == [
+    Loss { cause: :broken_tower(1), minutes: 70 },
+    Loss { cause: :rain_fade(0), minutes: 20 },
+    Loss { cause: :rain_fade(1), minutes: 10 },
+  ]
+}
+
+test "a second chain keeps a village in service" {
+  var network = line()
+  network.links.push(link(2, 0))
+  expect lost(simulate_season(network, day([], [breaks(1, 600)]))) == [0, 90, 0]
+}
+
+test "a flat battery cuts off the valley behind it, for longer under cloud" {
+  var network = line()
+  network.towers[1].power = solar(600)
+
+  // By t minutes after sunrise, the panels have made 7200/π × (1 - cos(πt/720)) Wh. That reaches
+  // the 100 Wh that's needed at t = 67.95, or in half the light at t = 96.46.
+  (storms, restart) =
+    each((List<Storm>(), 428), (List.filled(1, storm_over(point(10_000), 500, 0)), 457))
+  report = simulate_season(network, day(storms))
+  expect report.villages[0].outages.is_empty()
+  expect report.villages[each(1, 2)].outages
+    == [Outage { start: 100, end: restart, cause: :flat_battery(1) }]
+}
+
+test "a broken radio waits for a flooded ford to drain" {
+  var network = line()
+  network.towers[2].trail.crossings = [
+    Crossing { place: point(-5000), closes_at_mm_per_hour: 20, drain_minutes: 120 },
+  ]
+  report = simulate_season(network, day([shower(-5000, 20, 500, 560)], [breaks(2, 600, :radio(1))]))
+  expect report.repairs == [RepairReport { repaired_at: 770, closed_trail_minutes: 80 }]
+  expect report.villages[2].outages == [Outage { start: 600, end: 770, cause: :broken_link(1) }]
+}
+
+test "a breakdown at dusk lasts until the next morning, or the season's end" {
+  season = day([], [breaks(0, 1080)])
+  expect lost(simulate_season(line(), season)) == [360, 360, 360]
+  expect lost(simulate_season(line(), Season { ..season, minutes: 2880 })) == [810, 810, 810]
+}
+
+test "a season may have no minutes, and a network no villages" {
+  expect lost(simulate_season(line(), Season { ..day([], [breaks(0, 0)]), minutes: 0 }))
+    == [0, 0, 0]
+  expect simulate_season(Network { ..line(), links: [], villages: [] }, day()).villages.is_empty()
+}
+
+test "a plan whose parts don't fit together is refused" {
+  expect simulate_season(Network { ..line(), gateway: 3 }, day()) fails :unknown_gateway
+  expect simulate_season(
+    Network { ..line(), links: [each(link(0, 3), link(3, 0))] },
+    day(),
+  ) fails :link_to_unknown_tower(0)
+  expect simulate_season(Network { ..line(), links: [link(1, 1)] }, day()) fails :link_to_itself(0)
+  expect simulate_season(Network { ..line(), links: [link(0, 1)] }, day()) fails :isolated_village(
+    2
+  )
+  expect simulate_season(
+    Network { ..line(), villages: [Village { tower: 3, needs_mbps: 0 }] },
+    day(),
+  ) fails :village_at_unknown_tower(0)
+  expect simulate_season(line(), day([], [breaks(3, 0)])) fails :breakdown_at_unknown_tower(0)
+  expect simulate_season(
+    line(),
+    day([], [breaks(0, 0, :radio(each(1, 2)))]),
+  ) fails :breakdown_of_unknown_radio(0)
+}

@@ -1,0 +1,108 @@
+// What the planner supplies, and the checks that its parts fit together.
+
+import ./power { Power }
+import ./radio { Radio }
+import ./repairs { Breakdown }
+import ./routing { Conditions, Ends, LinkId, LinkState, Mbps, Mesh, TowerId, TowerState }
+import ./trails { Trail }
+import ./weather { Daylight, Minutes, Point, Storm }
+
+pub data Tower { place: Point, power: Power, trail: Trail }
+
+// A straight radio path between two towers, which carries traffic both ways.
+pub data Link { from: TowerId, to: TowerId, radio: Radio }
+
+pub data Village {
+  // The tower that serves it.
+  tower: TowerId,
+  // Service below this speed is counted as slow, and not as lost.
+  needs_mbps: u32,
+}
+
+pub data Network {
+  towers: List<Tower>,
+  links: List<Link>,
+  villages: List<Village>,
+  // The tower that joins the network to the internet.
+  gateway: TowerId,
+  uplink_mbps: Mbps,
+}
+
+// The weather and the bad luck that a network goes through. The lists may be in any order.
+pub data Season {
+  minutes: Minutes,
+  daylight: Daylight,
+  storms: List<Storm>,
+  breakdowns: List<Breakdown>,
+}
+
+// Why a plan can't be simulated. Each number is the faulty item's position in its list.
+pub type BadPlan =
+  | unknown_gateway
+  | link_to_unknown_tower(LinkId)
+  | link_to_itself(LinkId)
+  | village_at_unknown_tower(Size)
+  | isolated_village(Size)
+  | breakdown_at_unknown_tower(Size)
+  | breakdown_of_unknown_radio(Size)
+
+pub BadPlan is Shown {
+  fn text(self) -> Text {
+    match self {
+      :unknown_gateway => "the gateway isn't one of the towers"
+      :link_to_unknown_tower(id) => "link {id} ends at a tower that doesn't exist"
+      :link_to_itself(id) => "link {id} joins a tower to itself"
+      :village_at_unknown_tower(id) => "village {id} is served by a tower that doesn't exist"
+      :isolated_village(id) => "village {id} can't reach the gateway even when everything works"
+      :breakdown_at_unknown_tower(id) => "breakdown {id} is at a tower that doesn't exist"
+      :breakdown_of_unknown_radio(id) => "breakdown {id} names a link that doesn't end at its tower"
+    }
+  }
+}
+
+// Says that `mesh` has this network's towers, links and gateway.
+pub spec fn Network.has_shape(self, mesh: Mesh) -> Bool {
+  mesh.gateway == @gateway
+    and mesh.links_at.size == @towers.size
+    and mesh.links.size == @links.size
+    and (every id, link in @links {
+      mesh.links[id].from == link.from and mesh.links[id].to == link.to
+    })
+}
+
+// Checks the network, and returns its shape.
+pub fn Network.mesh(self) -> Mesh fails BadPlan {
+  claim if succeeds { @has_shape(result) }
+
+  tower_count = @towers.size
+  if @gateway >= tower_count { fail :unknown_gateway }
+  for id, link in @links {
+    if link.from >= tower_count or link.to >= tower_count { fail :link_to_unknown_tower(id) }
+    if link.from == link.to { fail :link_to_itself(id) }
+  }
+
+  ends = @links.map(link => Ends { from: link.from, to: link.to })
+  mesh = Mesh(tower_count, ends, @gateway, @uplink_mbps)
+  at_best = mesh.route(Conditions {
+    towers: List.filled(tower_count, TowerState.powered),
+    links: List.filled(@links.size, LinkState.working(@uplink_mbps)),
+  })
+
+  for id, village in @villages {
+    if village.tower >= tower_count { fail :village_at_unknown_tower(id) }
+
+    // No tower or link could be blamed for such a village's lost minutes.
+    if at_best[village.tower] is :isolated { fail :isolated_village(id) }
+  }
+
+  mesh
+}
+
+pub fn Season.check_against(self, mesh: Mesh) fails BadPlan {
+  for id, breakdown in @breakdowns {
+    links = mesh.links_at.get(breakdown.tower) else fail :breakdown_at_unknown_tower(id)
+    if breakdown.part is :radio(link) and not links.has(link) {
+      fail :breakdown_of_unknown_radio(id)
+    }
+  }
+}

@@ -1,0 +1,102 @@
+// Takes a network through a season, one minute at a time.
+
+import ./ledger { Entry, Ledger, VillageReport }
+import ./plan { BadPlan, Network, Season, Village }
+import ./power { Supply }
+import ./repairs { RepairReport, Repairs }
+import ./routing { Conditions, LinkState, Mesh, Service }
+import ./trails { Access }
+import ./weather { Forecast, Minutes }
+
+// What happened during a season. Each list is in the same order as the planner's.
+pub data Report { villages: List<VillageReport>, repairs: List<RepairReport> }
+
+pub type Simulation {
+  network: Network,
+  mesh: Mesh,
+  pub readonly minute: Minutes = 0,
+  forecast: Forecast,
+  repairs: Repairs,
+  // These have an item for each tower.
+  trails: List<Access>,
+  supplies: List<Supply>,
+  // This has an item for each village.
+  pub readonly ledgers: List<Ledger>,
+}
+  claim @network.has_shape(@mesh)
+  claim @supplies.size == @network.towers.size and @ledgers.size == @network.villages.size
+  claim every ledger in @ledgers { ledger.minutes == @minute }
+
+pub fn Simulation.new(network: Network, season: Season) -> Simulation fails BadPlan {
+  claim if succeeds {
+    result.minute == 0 and result.ledgers.size == network.villages.size
+  }
+
+  mesh = network.mesh()
+  season.check_against(mesh)
+  Simulation {
+    network,
+    mesh,
+    forecast: Forecast(season.storms, season.daylight),
+    repairs: Repairs(season.breakdowns),
+    trails: network.towers.map(tower => Access { walk_minutes: tower.trail.walk_minutes }),
+    supplies: network.towers.map(tower => Supply(tower.power)),
+    ledgers: List.filled(network.villages.size, Ledger()),
+  }
+}
+
+// Passes one minute, and returns the state of the equipment during it.
+pub fn Simulation.step(edit self) -> Conditions {
+  claim @minute == old @minute + 1 and @ledgers.size == old @ledgers.size
+
+  // **Recovery.**
+  claim every id, supply in @supplies {
+    result.towers[id] == supply.state and supply.restarts_only_at_recovery((old @supplies)[id])
+  }
+
+  // **Service. Counted once. Fair blame.**
+  claim every id, village in @network.villages {
+    lost = @ledgers[id].so_far.lost_minutes - (old @ledgers)[id].so_far.lost_minutes
+    if @mesh.has_chain(result, village.tower) {
+      lost == 0
+    } else {
+      lost == 1 and @ledgers[id].latest_cause() is some(cause) and result.shows(cause)
+    }
+  }
+
+  sky = @forecast.next()
+  for id, tower in @network.towers { @trails[id].soak(tower.trail.crossings, sky, @minute) }
+  damage = @repairs.step(@trails, @minute, sky.is_day)
+
+  for id, tower in @network.towers {
+    @supplies[id].step(tower.power.harvest(sky.sunlight_at(tower.place)), damage.towers.has(id))
+  }
+
+  var links = List<LinkState>()
+  for id, link in @network.links {
+    rain = sky.rain_along(@network.towers[link.from].place, @network.towers[link.to].place)
+    fade_db = link.radio.fade_db(rain)
+    links.push(if damage.links.has(id) { :broken } else { link.radio.state_at(fade_db) })
+  }
+
+  now = Conditions { towers: @supplies.map(supply => supply.state), links }
+  services = @mesh.route(now)
+  for id, village in @network.villages {
+    @ledgers[id].record(entry_for(village, services[village.tower]))
+  }
+
+  @minute += 1
+  now
+}
+
+fn entry_for(village: Village, service: Service) -> Entry {
+  match service {
+    :served(speed) => if speed < village.needs_mbps { :slow } else { :good }
+    :cut_off(_, cause) => :lost(cause)
+    :isolated => panic("a plan with an isolated village is refused")
+  }
+}
+
+pub fn Simulation.report(self) -> Report {
+  Report { villages: @ledgers.map(ledger => ledger.report()), repairs: @repairs.reports }
+}

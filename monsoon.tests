@@ -1,3 +1,4 @@
+import ./src/equipment { TowerReport }
 import ./src/ledger { Loss, Outage }
 import ./src/plan { Link, Tower, Village }
 import ./src/power { Battery, Power, Solar }
@@ -108,6 +109,20 @@ test "a breakdown at dusk lasts until the next morning, or the season's end" {
   season = day([], [breaks(0, 1080)])
   expect lost(simulate_season(line(), season)) == [360, 360, 360]
   expect lost(simulate_season(line(), Season { ..season, minutes: 2880 })) == [810, 810, 810]
+}
+
+test "each tower's and link's own troubles are reported, even where another was blamed" {
+  var network = line()
+  network.towers[2].power = solar(0)
+  storms = [shower(15_000, 20, 0, 10), shower(15_000, 40, 580, 620)]
+  report = simulate_season(network, day(storms, [breaks(2, 600, :radio(1)), breaks(2, 900)]))
+  expect report.towers[0] == TowerReport { lowest_charge_wh: none }
+  expect report.towers[2]
+    == TowerReport { flat_minutes: 1250, broken_minutes: 90, lowest_charge_wh: 100.0 }
+
+  far = report.links[1]
+  expect (far.slowed_minutes, far.faded_minutes, far.broken_minutes) == (10, 20, 90)
+  expect far.deepest_fade_db == 40.0 and report.links[0].deepest_fade_db == 0.0
 }
 
 test "a season may have no minutes, and a network no villages" {

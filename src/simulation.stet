@@ -1,5 +1,6 @@
 // Takes a network through a season, one minute at a time.
 
+import ./equipment { LinkReport, TowerReport }
 import ./ledger { Entry, Ledger, VillageReport }
 import ./plan { BadPlan, Network, Season, Village }
 import ./power { Supply }
@@ -9,7 +10,12 @@ import ./trails { Access }
 import ./weather { Forecast, Minutes }
 
 // What happened during a season. Each list is in the same order as the planner's.
-pub data Report { villages: List<VillageReport>, repairs: List<RepairReport> }
+pub data Report {
+  villages: List<VillageReport>,
+  towers: List<TowerReport>,
+  links: List<LinkReport>,
+  repairs: List<RepairReport>,
+}
 
 pub type Simulation {
   network: Network,
@@ -20,11 +26,15 @@ pub type Simulation {
   // These have an item for each tower.
   trails: List<Access>,
   supplies: List<Supply>,
+  tower_reports: List<TowerReport>,
+  // This has an item for each link.
+  link_reports: List<LinkReport>,
   // This has an item for each village.
   pub readonly ledgers: List<Ledger>,
 }
   claim @network.has_shape(@mesh)
   claim @supplies.size == @network.towers.size and @ledgers.size == @network.villages.size
+  claim every id, supply in @supplies { supply.power == @network.towers[id].power }
   claim every ledger in @ledgers { ledger.minutes == @minute }
 
 pub fn Simulation.new(network: Network, season: Season) -> Simulation fails BadPlan {
@@ -34,13 +44,16 @@ pub fn Simulation.new(network: Network, season: Season) -> Simulation fails BadP
 
   mesh = network.mesh()
   season.check_against(mesh)
+  supplies = network.towers.map(tower => Supply(tower.power))
   Simulation {
     network,
     mesh,
     forecast: Forecast(season.storms, season.daylight),
     repairs: Repairs(season.breakdowns),
     trails: network.towers.map(tower => Access { walk_minutes: tower.trail.walk_minutes }),
-    supplies: network.towers.map(tower => Supply(tower.power)),
+    supplies,
+    tower_reports: supplies.map(supply => TowerReport { lowest_charge_wh: supply.charge_wh() }),
+    link_reports: List.filled(network.links.size, LinkReport {}),
     ledgers: List.filled(network.villages.size, Ledger()),
   }
 }
@@ -70,13 +83,16 @@ pub fn Simulation.step(edit self) -> Conditions {
 
   for id, tower in @network.towers {
     @supplies[id].step(tower.power.harvest(sky.sunlight_at(tower.place)), damage.towers.has(id))
+    @tower_reports[id].record(@supplies[id].state, @supplies[id].charge_wh())
   }
 
   var links = List<LinkState>()
   for id, link in @network.links {
     rain = sky.rain_along(@network.towers[link.from].place, @network.towers[link.to].place)
     fade_db = link.radio.fade_db(rain)
-    links.push(if damage.links.has(id) { :broken } else { link.radio.state_at(fade_db) })
+    state: LinkState = if damage.links.has(id) { :broken } else { link.radio.state_at(fade_db) }
+    @link_reports[id].record(state, link.radio.state_at(0.0), fade_db)
+    links.push(state)
   }
 
   now = Conditions { towers: @supplies.map(supply => supply.state), links }
@@ -98,5 +114,15 @@ fn entry_for(village: Village, service: Service) -> Entry {
 }
 
 pub fn Simulation.report(self) -> Report {
-  Report { villages: @ledgers.map(ledger => ledger.report()), repairs: @repairs.reports }
+  claim result.villages.size == @ledgers.size
+  claim every id, village in result.villages {
+    village.counts_once(@minute) and village.outages == @ledgers[id].so_far.outages
+  }
+
+  Report {
+    villages: @ledgers.map(ledger => ledger.report()),
+    towers: @tower_reports,
+    links: @link_reports,
+    repairs: @repairs.reports,
+  }
 }

@@ -1,0 +1,172 @@
+//! What a Rust caller sees of the library: its results, its refusals and its extremes.
+
+use stet_monsoon::*;
+
+fn point(east_m: i32) -> Point {
+    Point { east_m, north_m: 0 }
+}
+
+/// Towers 10 km apart, each with a village, and a battery that lasts 50 hours.
+fn chain(count: usize) -> Network {
+    let tower = |id| Tower {
+        place: point(id as i32 * 10_000),
+        power: Power::Solar(Solar {
+            panel_watts: 200,
+            load_watts: 20,
+            battery: Battery {
+                capacity_wh: 1200,
+                cutoff_wh: 200,
+                recovery_wh: 400,
+                initial_wh: 1200,
+            },
+        }),
+        trail: Trail { walk_minutes: 60, crossings: vec![] },
+    };
+    let link = |to| Link {
+        from: to - 1,
+        to,
+        radio: Radio {
+            rain_loss: RainLoss { k: 1.0, alpha: 1.0 },
+            modes: vec![Mode { mbps: 100, margin_db: 30.0 }],
+        },
+    };
+    Network {
+        towers: (0..count).map(tower).collect(),
+        links: (1..count).map(link).collect(),
+        villages: (0..count).map(|tower| Village { tower, needs_mbps: 10 }).collect(),
+        gateway: 0,
+        uplink_mbps: 1000,
+    }
+}
+
+fn season(days: u32, storms: Vec<Storm>) -> Season {
+    Season {
+        minutes: days * 1440,
+        daylight: Daylight { sunrise: 360, sunset: 1080 },
+        storms,
+        breakdowns: vec![],
+    }
+}
+
+/// Puts one link of a chain down for half an hour.
+fn cloudburst(link: u32, start: u32) -> Storm {
+    let middle = link as i32 * 10_000 + 5000;
+    Storm {
+        start,
+        duration: 30,
+        from: point(middle),
+        to: point(middle),
+        rain_radius_m: 500,
+        rain_mm_per_hour: 80,
+        cloud_radius_m: 500,
+        shade_percent: 90,
+    }
+}
+
+#[test]
+fn overlapping_failures_are_counted_once_and_traced() {
+    let season = season(1, vec![cloudburst(0, 100), cloudburst(1, 115)]);
+    let far = &simulate_season(&chain(3), &season).unwrap().villages[2];
+    assert_eq!(far.lost_hours().unwrap(), 0.75);
+    assert_eq!(
+        far.losses,
+        [
+            Loss { cause: Cause::RainFade(0), minutes: 30 },
+            Loss { cause: Cause::RainFade(1), minutes: 15 }
+        ]
+    );
+}
+
+#[test]
+fn a_bad_plan_names_the_item_at_fault() {
+    let mut network = chain(3);
+    network.links.pop();
+    let error = simulate_season(&network, &season(1, vec![])).unwrap_err();
+    assert!(matches!(error, stet::Error::Failed(BadPlan::IsolatedVillage(2))));
+    assert_eq!(error.to_string(), "village 2 can't reach the gateway even when everything works");
+}
+
+fn solar(network: &mut Network) -> &mut Solar {
+    match &mut network.towers[0].power {
+        Power::Solar(solar) => solar,
+        Power::Mains => unreachable!("every tower of a chain is solar"),
+    }
+}
+
+#[test]
+fn impossible_numbers_are_rejected() {
+    let mistakes: [fn(&mut Network, &mut Season); 8] = [
+        |network, _| solar(network).battery.recovery_wh = 1201,
+        |network, _| solar(network).battery.recovery_wh = 200,
+        |network, _| solar(network).battery.initial_wh = 1201,
+        |network, _| network.links[0].radio.rain_loss.k = f64::NAN,
+        |network, _| network.links[0].radio.modes[0].margin_db = -1.0,
+        |network, _| network.links[0].radio.modes.clear(),
+        |_, season| season.daylight.sunset = 360,
+        |_, season| season.storms[0].shade_percent = 101,
+    ];
+    for mistake in mistakes {
+        let (mut network, mut season) = (chain(2), season(1, vec![cloudburst(0, 0)]));
+        mistake(&mut network, &mut season);
+        match simulate_season(&network, &season) {
+            Err(stet::Error::Call(error)) => {
+                assert_eq!(error.kind, stet::ErrorKind::InvalidArgument)
+            }
+            other => panic!("expected a rejection, and got {other:?}"),
+        }
+    }
+}
+
+#[test]
+fn the_largest_numbers_do_not_overflow() {
+    const MAX: u32 = u32::MAX;
+    let corner = |at| Point { east_m: at, north_m: at };
+    let mut network = chain(2);
+    *solar(&mut network) = Solar {
+        panel_watts: MAX,
+        load_watts: MAX,
+        battery: Battery { capacity_wh: MAX, cutoff_wh: 0, recovery_wh: MAX, initial_wh: MAX },
+    };
+    network.towers[0].place = corner(i32::MIN);
+    network.towers[1].place = corner(i32::MAX);
+    network.towers[1].trail = Trail {
+        walk_minutes: MAX,
+        crossings: vec![Crossing {
+            place: point(0),
+            closes_at_mm_per_hour: MAX,
+            drain_minutes: MAX,
+        }],
+    };
+    network.links[0].radio.rain_loss = RainLoss { k: f64::MAX, alpha: f64::MAX };
+
+    let deluge = Storm {
+        start: 0,
+        duration: MAX,
+        from: corner(i32::MAX),
+        to: corner(i32::MIN),
+        rain_radius_m: MAX,
+        rain_mm_per_hour: MAX,
+        cloud_radius_m: MAX,
+        shade_percent: 100,
+    };
+    let mut season = season(1, vec![deluge; 2]);
+    season.breakdowns = [0, MAX]
+        .map(|minute| Breakdown { minute, tower: 1, part: Part::WholeTower, work_minutes: MAX })
+        .into();
+
+    let report = simulate_season(&network, &season).unwrap();
+    assert_eq!(report.villages[1].lost_minutes, 1440);
+    assert_eq!(report.links[0].faded_minutes, 1440);
+    assert_eq!(report.repairs[0].closed_trail_minutes, 1440);
+}
+
+#[test]
+fn two_hundred_towers_go_through_a_whole_monsoon() {
+    // Each of the 199 links goes down 25 times, and no two at once.
+    let storms = (0..199 * 25).map(|n| cloudburst(n % 199, n * 34)).collect();
+    let report = simulate_season(&chain(200), &season(120, storms)).unwrap();
+    for (links_to_gateway, village) in report.villages.iter().enumerate() {
+        assert_eq!(village.lost_minutes, links_to_gateway as i64 * 25 * 30);
+        assert_eq!(village.losses.len(), links_to_gateway);
+    }
+}

@@ -1,0 +1,53 @@
+//! Shows what a monsoon costs each of the cooperative's villages.
+
+mod district;
+mod weather;
+
+use std::error::Error;
+use stet_monsoon::{simulate_season, Network, Season};
+
+fn main() -> Result<(), Box<dyn Error>> {
+    let network = district::network();
+    print_losses(&network, &weather::monsoon(&network, 1))
+}
+
+fn hours(minutes: i64) -> f64 {
+    minutes as f64 / 60.0
+}
+
+fn print_losses(network: &Network, season: &Season) -> Result<(), Box<dyn Error>> {
+    println!("One monsoon of {} days, with the network as it is", weather::DAYS);
+    let report = simulate_season(network, season)?;
+    for ((name, _), village) in district::VILLAGES.iter().zip(&report.villages) {
+        let (lost, slow) = (village.lost_hours()?, hours(village.slow_minutes));
+        println!("\n{name}: {lost:.1} h without service, {slow:.1} h slow");
+        for loss in &village.losses {
+            println!("{:8.1} h  {}", hours(loss.minutes), district::describe(network, &loss.cause));
+        }
+    }
+    Ok(())
+}
+
+#[cfg(test)]
+mod tests {
+    use super::*;
+    use stet_monsoon::Cause;
+
+    #[test]
+    fn nothing_is_blamed_for_longer_than_it_was_down() {
+        let network = district::network();
+        let report = simulate_season(&network, &weather::monsoon(&network, 1)).unwrap();
+        for village in &report.villages {
+            assert!(!village.losses.is_empty());
+            for loss in &village.losses {
+                let down = match loss.cause {
+                    Cause::FlatBattery(tower) => report.towers[tower].flat_minutes,
+                    Cause::BrokenTower(tower) => report.towers[tower].broken_minutes,
+                    Cause::RainFade(link) => report.links[link].faded_minutes,
+                    Cause::BrokenLink(link) => report.links[link].broken_minutes,
+                };
+                assert!(loss.minutes <= down, "{loss:?}");
+            }
+        }
+    }
+}

@@ -1,14 +1,21 @@
-//! Shows what a monsoon costs each of the cooperative's villages.
+//! Shows what a monsoon costs each of the cooperative's villages, and which relay to improve.
 
 mod district;
+mod upgrades;
 mod weather;
 
 use std::error::Error;
 use stet_monsoon::{simulate_season, Network, Season};
 
+const BUDGET_RUPEES: u32 = 150_000;
+const MONSOONS: u64 = 5;
+
 fn main() -> Result<(), Box<dyn Error>> {
     let network = district::network();
-    print_losses(&network, &weather::monsoon(&network, 1))
+    let seasons: Vec<Season> =
+        (1..=MONSOONS).map(|seed| weather::monsoon(&network, seed)).collect();
+    print_losses(&network, &seasons[0])?;
+    print_upgrades(&network, &seasons)
 }
 
 fn hours(minutes: i64) -> f64 {
@@ -25,6 +32,22 @@ fn print_losses(network: &Network, season: &Season) -> Result<(), Box<dyn Error>
             println!("{:8.1} h  {}", hours(loss.minutes), district::describe(network, &loss.cause));
         }
     }
+    Ok(())
+}
+
+fn print_upgrades(network: &Network, seasons: &[Season]) -> Result<(), Box<dyn Error>> {
+    let ranking = upgrades::rank(network, seasons, BUDGET_RUPEES)?;
+    let Some((best, _)) = ranking.first() else {
+        println!("\nNo upgrade within the budget would help.");
+        return Ok(());
+    };
+
+    println!("\nVillage-hours saved in a monsoon, averaged over {}\n", seasons.len());
+    for &(upgrade, minutes) in &ranking {
+        let saved = hours(minutes) / seasons.len() as f64;
+        println!("{saved:8.1} h  Rs {:6}  {}", upgrade.rupees(), upgrade.describe());
+    }
+    println!("\nBest for a budget of Rs {BUDGET_RUPEES}: {}", best.describe());
     Ok(())
 }
 

@@ -1,0 +1,152 @@
+//! Prices the ways to improve one relay, and ranks them by the service that they save.
+
+use crate::district::TOWER_NAMES;
+use std::cmp::Reverse;
+use stet_monsoon::{simulate_season, stet, BadPlan, Network, Power, Season};
+
+#[derive(Clone, Copy, Debug, PartialEq)]
+pub enum Work {
+    Panels,
+    Battery,
+    Dishes,
+}
+
+#[derive(Clone, Copy, Debug, PartialEq)]
+pub struct Upgrade {
+    pub tower: usize,
+    pub work: Work,
+}
+
+impl Upgrade {
+    pub fn rupees(self) -> u32 {
+        match self.work {
+            Work::Panels => 60_000,
+            Work::Battery => 140_000,
+            Work::Dishes => 90_000,
+        }
+    }
+
+    pub fn describe(self) -> String {
+        let work = match self.work {
+            Work::Panels => "300 W more panels",
+            Work::Battery => "2.4 kWh more battery",
+            Work::Dishes => "6 dB larger dishes",
+        };
+        format!("{work} at {}", TOWER_NAMES[self.tower])
+    }
+
+    /// Returns the improved network, or `None` if the tower isn't a solar relay.
+    fn apply(self, network: &Network) -> Option<Network> {
+        let mut network = network.clone();
+        let Power::Solar(solar) = &mut network.towers[self.tower].power else { return None };
+        match self.work {
+            Work::Panels => solar.panel_watts += 300,
+            Work::Battery => {
+                solar.battery.capacity_wh += 2400;
+                solar.battery.initial_wh += 2400;
+            }
+            Work::Dishes => {
+                for link in &mut network.links {
+                    if link.from == self.tower || link.to == self.tower {
+                        link.radio.modes.iter_mut().for_each(|mode| mode.margin_db += 6.0);
+                    }
+                }
+            }
+        }
+        Some(network)
+    }
+}
+
+fn lost_minutes(network: &Network, seasons: &[Season]) -> Result<i64, stet::Error<BadPlan>> {
+    let mut total = 0;
+    for season in seasons {
+        let report = simulate_season(network, season)?;
+        total += report.villages.iter().map(|village| village.lost_minutes).sum::<i64>();
+    }
+    Ok(total)
+}
+
+/// Returns each affordable upgrade that helps, best first, with the village-minutes that it saves over
+/// all the seasons. Each one is simulated, since the blame doesn't say what else was down.
+pub fn rank(
+    network: &Network,
+    seasons: &[Season],
+    budget_rupees: u32,
+) -> Result<Vec<(Upgrade, i64)>, stet::Error<BadPlan>> {
+    let baseline = lost_minutes(network, seasons)?;
+    let mut ranking = Vec::new();
+    for tower in 0..network.towers.len() {
+        for work in [Work::Panels, Work::Battery, Work::Dishes] {
+            let upgrade = Upgrade { tower, work };
+            if upgrade.rupees() > budget_rupees {
+                continue;
+            }
+            let Some(improved) = upgrade.apply(network) else { continue };
+            let saved = baseline - lost_minutes(&improved, seasons)?;
+            if saved > 0 {
+                ranking.push((upgrade, saved));
+            }
+        }
+    }
+    ranking.sort_by_key(|&(upgrade, saved)| (Reverse(saved), upgrade.rupees()));
+    Ok(ranking)
+}
+
+#[cfg(test)]
+mod tests {
+    use super::*;
+    use crate::district::{self, km, KHARKA, THULO_LEKH};
+    use stet_monsoon::{Daylight, Storm};
+
+    fn two_days(storms: Vec<Storm>) -> [Season; 1] {
+        let daylight = Daylight { sunrise: 360, sunset: 1080 };
+        [Season { minutes: 2880, daylight, storms, breakdowns: vec![] }]
+    }
+
+    fn darkness_over_thulo_lekh() -> Storm {
+        Storm {
+            start: 0,
+            duration: 2880,
+            from: km(12, 22),
+            to: km(12, 22),
+            rain_radius_m: 0,
+            rain_mm_per_hour: 0,
+            cloud_radius_m: 1000,
+            shade_percent: 100,
+        }
+    }
+
+    #[test]
+    fn nothing_is_worth_buying_for_fine_weather() {
+        assert_eq!(rank(&district::network(), &two_days(vec![]), u32::MAX).unwrap(), []);
+    }
+
+    #[test]
+    fn only_a_battery_helps_in_the_dark_if_the_budget_allows() {
+        // 960 Wh lasts 1,645 whole minutes at 35 W, and two villages depend on this relay.
+        let seasons = two_days(vec![darkness_over_thulo_lekh()]);
+        let battery = Upgrade { tower: THULO_LEKH, work: Work::Battery };
+        assert_eq!(
+            rank(&district::network(), &seasons, 140_000).unwrap(),
+            [(battery, 2 * (2880 - 1645))]
+        );
+        assert_eq!(rank(&district::network(), &seasons, 139_999).unwrap(), []);
+    }
+
+    #[test]
+    fn dishes_at_either_end_save_a_faded_link() {
+        // This fades the last link by 25 dB, where its margin is 21.
+        let rain = Storm {
+            duration: 60,
+            from: km(16, 24),
+            to: km(16, 24),
+            rain_radius_m: 3000,
+            rain_mm_per_hour: 90,
+            ..darkness_over_thulo_lekh()
+        };
+        assert_eq!(
+            rank(&district::network(), &two_days(vec![rain]), u32::MAX).unwrap(),
+            [THULO_LEKH, KHARKA].map(|tower| (Upgrade { tower, work: Work::Dishes }, 60))
+        );
+    }
+}

@@ -4,6 +4,7 @@ import ./src/plan { Link, Tower, Village }
 import ./src/power { Battery, Power, Solar }
 import ./src/radio { Mode, Radio, RainLoss }
 import ./src/repairs { Breakdown, Part, RepairReport }
+import ./src/routing { Cause }
 import ./src/skies { point, six_to_six, storm_over }
 import ./src/trails { Crossing, Trail }
 import ./src/weather { Storm }
@@ -150,4 +151,60 @@ test "a plan whose parts don't fit together is refused" {
     line(),
     day([], [breaks(0, 0, :radio(each(1, 2)))]),
   ) fails :breakdown_of_unknown_radio(0)
+}
+
+type LineLink = Int where 0 <= it < 2
+type LineTower = Int where 0 <= it < 3
+
+test "a village on the line loses exactly the minutes in which anything upstream is down" (
+  rains: [(LineLink, u8, u8); 4],
+  faults: [(LineTower, u8); 2],
+) {
+  storms = rains.map(
+    ((id, start, length)) => shower(
+      i32(5000 + id * 10_000),
+      40,
+      300 + u32(start),
+      300 + u32(start) + length,
+    )
+  )
+  breakdowns = faults.map(((tower, minute)) => breaks(tower, 300 + u32(minute)))
+  report = simulate_season(line(), Season { ..day(storms, breakdowns), minutes: 700 })
+
+  // Walk down the line from the gateway, keeping each minute's first failure.
+  var expected = Map<Int, Cause>()
+  for tower in 0..3 {
+    for id, storm in storms {
+      if rains[id].0 + 1 != tower { continue }
+      for minute in Int(storm.start)..min(Int(storm.start + storm.duration), 700) {
+        _ = expected.get_or_insert(minute, :rain_fade(tower - 1))
+      }
+    }
+
+    for id, breakdown in breakdowns {
+      if breakdown.tower != tower { continue }
+      for minute in Int(breakdown.minute)..(report.repairs[id].repaired_at else 700) {
+        _ = expected.get_or_insert(minute, :broken_tower(tower))
+      }
+    }
+
+    expect report.villages[tower].lost_minutes == expected.size
+    for outage in report.villages[tower].outages {
+      for minute in outage.start..outage.end { expect expected.get(minute) == outage.cause }
+    }
+  }
+}
+
+test "a spare link never costs a village any service" (
+  rains: [(LineLink, u8, u8); 4],
+  dark: LineTower,
+) {
+  var network = line()
+  network.towers[dark].power = solar(0)
+  storms =
+    rains.map(((id, rain, start)) => shower(i32(5000 + id * 10_000), rain, start, u32(start) + 40))
+  season = Season { ..day(storms), minutes: 300 }
+  before = lost(simulate_season(network, season))
+  network.links.push(link(0, 2))
+  for id, minutes in lost(simulate_season(network, season)) { expect minutes <= before[id] }
 }

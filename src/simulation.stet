@@ -60,7 +60,7 @@ pub fn Simulation.new(network: Network, season: Season) -> Simulation fails BadP
 
 // Passes one minute, and returns the state of the equipment during it.
 pub fn Simulation.step(edit self) -> Conditions {
-  claim @minute == old @minute + 1 and @ledgers.size == old @ledgers.size
+  claim @minute == old @minute + 1 and identical(@network, old @network)
 
   // **Recovery.**
   claim every id, supply in @supplies {

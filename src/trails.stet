@@ -22,6 +22,11 @@ pub fn Access.is_open(self, minute: Int) -> Bool { minute >= @opens_at }
 // Applies one minute's rain.
 pub fn Access.soak(edit self, crossings: [Crossing], sky: Sky, minute: Minutes) {
   claim @walk_minutes == old @walk_minutes and @opens_at >= old @opens_at
+  claim every crossing in crossings {
+    if sky.rain_at(crossing.place) >= crossing.closes_at_mm_per_hour {
+      @opens_at > minute + crossing.drain_minutes
+    }
+  }
 
   for crossing in crossings {
     if sky.rain_at(crossing.place) >= crossing.closes_at_mm_per_hour {

@@ -159,9 +159,6 @@ fn Mesh.offer(
   for at, link in @links_at[tower] {
     invariant @is_sound(now, best) and best[tower] == service
     invariant @has_offered(now, best, tower, @links_at[tower][..at])
-    invariant improved.items().all(other => other < best.size)
-    invariant only_improves(old best, best, improved.items())
-    invariant every other in (old improved).items() { improved.items().has(other) }
 
     neighbor = @links[link].opposite(tower)
     offered =

@@ -32,6 +32,8 @@
   A flat battery or a faded link gets no visit.
 - Each trip goes from the base to one tower and back. It's for the oldest breakdown whose trail is
   open, and mends everything at that tower, turning back if the tower breaks again on the way home.
+- Of two breakdowns in the same minute, the one that's listed first counts as the older, so it's
+  visited first. At a tower, the oldest breakdown is mended first.
 - One closed crossing closes its whole trail. A technician who's on it waits there, and one who has
   reached the tower goes on working.
 - Each village is served by one tower. A plan is refused if a village has no chain even when

@@ -57,6 +57,13 @@ test "light rain slows the villages behind a link, and heavy rain cuts them off"
   expect report.villages[2].losses == [Loss { cause: :rain_fade(1), minutes: 30 }]
 }
 
+test "an uplink that's thinner than a village needs makes it slow all season" {
+  (uplink_mbps, slow) = each((99, 1440), (100, 0))
+  report = simulate_season(Network { ..line(), uplink_mbps: u32(uplink_mbps) }, day())
+  expect report.villages.map(village => village.slow_minutes) == [slow, slow, slow]
+  expect lost(report) == [0, 0, 0]
+}
+
 test "a drifting storm drops one link and then the next" {
   storm = Storm { ..shower(0, 100, 0, 200), to: point(20_000), rain_radius_m: 160 }
   expect simulate_season(line(), day([storm])).villages[2].outages == [
@@ -104,6 +111,30 @@ test "a broken radio waits for a flooded ford to drain" {
   report = simulate_season(network, day([shower(-5000, 20, 500, 560)], [breaks(2, 600, :radio(1))]))
   expect report.repairs == [RepairReport { repaired_at: 770, closed_trail_minutes: 80 }]
   expect report.villages[2].outages == [Outage { start: 600, end: 770, cause: :broken_link(1) }]
+}
+
+test "a landslide at any one of a trail's crossings stops the technician" {
+  var network = line()
+  places: [i32; 3] = [-5000, -10_000, -15_000]
+  network.towers[2].trail.crossings = places.map(east_m => Crossing {
+    place: point(east_m),
+    closes_at_mm_per_hour: 20,
+    drain_minutes: 120,
+  })
+
+  // It comes down when the technician is half way there.
+  season = day([shower(places[each(0..3)], 20, 630, 640)], [breaks(2, 600)])
+  expect simulate_season(network, season).repairs
+    == [RepairReport { repaired_at: 820, closed_trail_minutes: 130 }]
+}
+
+test "a tower that charged while it was broken restarts as soon as it's repaired" {
+  var network = line()
+  network.towers[1].power = solar(600)
+
+  // It breaks 50 Wh short of its recovery charge, and has made 171 Wh by the end of the repair.
+  expect simulate_season(network, day([], [breaks(1, 50)])).villages[1].outages
+    == [Outage { start: 50, end: 450, cause: :broken_tower(1) }]
 }
 
 test "a breakdown at dusk lasts until the next morning, or the season's end" {

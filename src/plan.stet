@@ -28,7 +28,8 @@ pub data Network {
   uplink_mbps: Mbps,
 }
 
-// The weather and the bad luck that a network goes through. The lists may be in any order.
+// The weather and the bad luck that a network goes through. The lists may be in any order, though
+// of two breakdowns in the same minute, the one that's listed first is visited first.
 pub data Season {
   minutes: Minutes,
   daylight: Daylight,

@@ -16,6 +16,12 @@ test "a tower runs down to its cutoff and no further" {
   expect supply.pass(0) == (:flat, 10)
 }
 
+test "a tower starts the season running, unless its charge is below its cutoff" {
+  var at_cutoff = supply_at(10), below = supply_at(9)
+  expect at_cutoff.pass(2) == (:powered, 11)
+  expect below.pass(2) == (:flat, 11)
+}
+
 test "a flat tower waits for its recovery charge, however bright the sun" {
   var supply = supply_at(9)
   expect supply.pass(30) == (:flat, 39)

@@ -42,6 +42,12 @@ test "the oldest breakdown goes first, and each trip starts from the base" {
   expect repair_times([breaks(1, 1), breaks(2, 0)]) == [80, 35]
 }
 
+test "of two breakdowns in the same minute, the one listed first goes first" {
+  expect repair_times([breaks(1, 0), breaks(2, 0)]) == [15, 60]
+  expect repair_times([breaks(2, 0), breaks(1, 0)]) == [35, 80]
+  expect repair_times([breaks(1, 0), breaks(1, 0)]) == [15, 20]
+}
+
 test "one trip mends everything at a tower" {
   expect repair_times([breaks(2, 0), breaks(1, 1), breaks(2, 2)]) == [35, 85, 40]
 }

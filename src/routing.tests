@@ -1,3 +1,5 @@
+import ./chains { Wire, best_by_trying_all }
+
 fn mesh_of(tower_count: Size, pairs: [(TowerId, TowerId)]) -> Mesh {
   Mesh(tower_count, pairs.map(((from, to)) => Ends { from, to }), 0, 100)
 }
@@ -46,51 +48,6 @@ test "a tower with no links is isolated" {
 
 type FewTowers = Int where 0 <= it < 5
 data DrawnLink { from: FewTowers, to: FewTowers, state: LinkState }
-data TriedChain { towers: List<TowerId>, speed: Mbps, failures: List<Cause> }
-
-// Lists `start`, extended to `tower`, and every longer chain that visits no tower twice.
-fn chains_from(
-  start: TriedChain,
-  tower: TowerId,
-  towers: [TowerState],
-  links: [DrawnLink],
-) -> List<TriedChain> {
-  var chain = TriedChain { ..start, towers: start.towers + [tower] }
-  if towers[tower] is :flat { chain.failures.push(:flat_battery(tower)) }
-  if towers[tower] is :broken { chain.failures.push(:broken_tower(tower)) }
-
-  var found: List<TriedChain> = [chain]
-  for id, link in links {
-    for (near, far) in [(link.from, link.to), (link.to, link.from)] {
-      if near != tower or chain.towers.has(far) { continue }
-      var longer = copy chain
-      match link.state {
-        :working(speed) => longer.speed = min(longer.speed, speed)
-        :faded => longer.failures.push(:rain_fade(id))
-        :broken => longer.failures.push(:broken_link(id))
-      }
-
-      found.append(chains_from(longer, far, towers, links))
-    }
-  }
-
-  found
-}
-
-fn best_of(chains: [TriedChain]) -> Service {
-  fewest = chains.map(chain => chain.failures.size).min() else return :isolated
-  best = chains.filter(chain => chain.failures.size == fewest)
-  if fewest == 0 {
-    return :served(best.map(chain => chain.speed).sorted()[best.size - 1])
-  }
-
-  causes = best.map(chain => chain.failures[0]).sorted_by(cause => match cause {
-    :flat_battery(tower) | :broken_tower(tower) => tower
-    :rain_fade(link) | :broken_link(link) => 5 + link
-  })
-
-  :cut_off(fewest, causes[0])
-}
 
 test "routing agrees with trying every chain" (
   towers: [TowerState; 5],
@@ -101,12 +58,7 @@ test "routing agrees with trying every chain" (
   links = drawn[..each(3, 8)]
   states = each(towers, [TowerState.powered; 5])
   mesh = Mesh(5, links.map(link => Ends { from: link.from, to: link.to }), gateway, uplink)
-  chains =
-    chains_from(TriedChain { towers: [], speed: uplink, failures: [] }, gateway, states, links)
-  for tower, service in mesh.route(Conditions {
-    towers: states,
-    links: links.map(link => link.state),
-  }) {
-    expect service == best_of(chains.filter(chain => chain.towers.last() == tower))
-  }
+  wires = links.map(link => Wire { from: link.from, to: link.to, state: link.state })
+  now = Conditions { towers: states, links: links.map(link => link.state) }
+  expect mesh.route(now) == best_by_trying_all(states, wires, gateway, uplink)
 }

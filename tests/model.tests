@@ -1,0 +1,224 @@
+// Compares whole reports with a slow, plain model of SPEC.md and NOTES.md. The model shares only
+// the geometry of the sky and the formula for fade with the library, so that one slip can't be in
+// both.
+
+import ../monsoon { simulate_season }
+import ../src/chains { Wire, best_by_trying_all }
+import ../src/equipment { LinkReport, TowerReport }
+import ../src/ledger { Loss, Outage, VillageReport }
+import ../src/plan { Network, Season, Tower, Village }
+import ../src/radio { Radio }
+import ../src/repairs { Breakdown, Part, RepairReport }
+import ../src/routing { LinkState, Service, TowerState }
+import ../src/simulation { Report }
+import ../src/trails { Trail }
+import ../src/weather { Sky }
+import ./worlds { random_world }
+
+// Returns whether the trail is open, for each minute.
+fn openings(trail: Trail, skies: [Sky]) -> List<Bool> {
+  var is_open = List.filled(skies.size, true)
+  for minute, sky in skies {
+    for crossing in trail.crossings {
+      if sky.rain_at(crossing.place) < crossing.closes_at_mm_per_hour { continue }
+      for wet in minute..min(minute + 1 + crossing.drain_minutes, skies.size) {
+        is_open[wet] = false
+      }
+    }
+  }
+
+  is_open
+}
+
+fn repair(towers: [Tower], breakdowns: [Breakdown], skies: [Sky]) -> List<RepairReport> {
+  is_open = towers.map(tower => openings(tower.trail, skies))
+  oldest_first =
+    List.filled_by(breakdowns.size, id => id).sorted_by(id => (breakdowns[id].minute, id))
+  var reports = List.filled(breakdowns.size, RepairReport {})
+  var worked = List.filled(breakdowns.size, 0), walked = 0
+  var bound_for: Size? = none
+  for minute, sky in skies {
+    waiting =
+      oldest_first.filter(id => breakdowns[id].minute <= minute and reports[id].repaired_at is none)
+    for id in waiting {
+      if not is_open[breakdowns[id].tower][minute] { reports[id].closed_trail_minutes += 1 }
+    }
+
+    if not sky.is_day { continue }
+    if bound_for is none {
+      bound_for = waiting.map(id => breakdowns[id].tower).first_where(at => is_open[at][minute])
+    }
+
+    tower = bound_for else continue
+    there = waiting.filter(id => breakdowns[id].tower == tower)
+    if there.first() is some(id) and walked == towers[tower].trail.walk_minutes {
+      worked[id] += 1
+      if worked[id] == breakdowns[id].work_minutes { reports[id].repaired_at = minute + 1 }
+    } else if is_open[tower][minute] {
+      walked += if there.is_empty() { -1 } else { 1 }
+    }
+
+    if walked == 0 and there.all(id => reports[id].repaired_at is not none) { bound_for = none }
+  }
+
+  reports
+}
+
+// Returns whether any breakdown that `matters` is waiting for its repair, for each minute.
+fn breakages(
+  season: Season,
+  repairs: [RepairReport],
+  matters: fn(Breakdown) -> Bool,
+) -> List<Bool> {
+  var is_broken = List.filled(season.minutes, false)
+  for id, breakdown in season.breakdowns {
+    if not matters(breakdown) { continue }
+    for minute in Int(breakdown.minute)..(repairs[id].repaired_at else Int(season.minutes)) {
+      is_broken[minute] = true
+    }
+  }
+
+  is_broken
+}
+
+// Returns a tower's state for each minute, and its lowest charge.
+fn run_tower(tower: Tower, skies: [Sky], is_broken: [Bool]) -> (List<TowerState>, F64?) {
+  var states = is_broken.map(broken => if broken { TowerState.broken } else { :powered })
+  :solar(solar) = tower.power else return (states, none)
+  battery = solar.battery
+  var joules = Int(battery.initial_wh) * 3600, lowest = joules
+  var is_on = battery.initial_wh >= battery.cutoff_wh
+  for minute, sky in skies {
+    if joules >= Int(battery.recovery_wh) * 3600 { is_on = true }
+    made = F64(solar.panel_watts * 60) * sky.sunlight_at(tower.place)
+    joules += made.round().to_int() else panic("it's finite")
+    if is_broken[minute] {
+      is_on = false
+    } else if is_on and joules - solar.load_watts * 60 >= Int(battery.cutoff_wh) * 3600 {
+      joules -= solar.load_watts * 60
+    } else {
+      is_on = false
+      states[minute] = :flat
+    }
+
+    joules = min(joules, Int(battery.capacity_wh) * 3600)
+    lowest = min(lowest, joules)
+  }
+
+  (states, F64(lowest) / 3600.0)
+}
+
+fn fastest(radio: Radio, fade_db: F64) -> LinkState {
+  speeds = radio.modes.filter(mode => mode.margin_db >= fade_db).map(mode => mode.mbps)
+  if speeds.max() is some(speed) { :working(speed) } else { :faded }
+}
+
+fn village_report(village: Village, services: [Service]) -> VillageReport {
+  var outages = List<Outage>(), losses = List<Loss>(), minute = 0
+  causes = services.map(service => if service is :cut_off(_, cause) { cause } else { none })
+  for run in causes.chunks_by(cause => cause) {
+    if run[0] is some(cause) {
+      outages.push(Outage { start: minute, end: minute + run.size, cause })
+    }
+
+    minute += run.size
+  }
+
+  for outage in outages {
+    losses.push_unique(Loss { cause: outage.cause, minutes: causes.count(c => c == outage.cause) })
+  }
+
+  VillageReport {
+    lost_minutes: services.count(service => service is not :served(_)),
+    losses: losses.sorted_by(loss => -loss.minutes),
+    outages,
+    slow_minutes: services.count(
+      service => service is :served(speed) and speed < village.needs_mbps
+    ),
+  }
+}
+
+fn plain_report(network: Network, season: Season) -> Report {
+  storms = season.storms.sorted_by(storm => storm.start)
+  skies = List.filled_by(season.minutes, minute => Sky(storms, season.daylight, minute))
+  repairs = repair(network.towers, season.breakdowns, skies)
+
+  var tower_states = List<List<TowerState>>(), towers = List<TowerReport>()
+  for id, tower in network.towers {
+    is_broken = breakages(season, repairs, b => b.tower == id and b.part is :whole_tower)
+    (states, lowest_charge_wh) = run_tower(tower, skies, is_broken)
+    tower_states.push(states)
+    towers.push(TowerReport {
+      flat_minutes: states.count(state => state is :flat),
+      broken_minutes: states.count(state => state is :broken),
+      lowest_charge_wh,
+    })
+  }
+
+  var wires = List<List<Wire>>(), links = List<LinkReport>()
+  for id, link in network.links {
+    is_broken = breakages(season, repairs, b => b.part == Part.radio(id))
+    (from, to) = (network.towers[link.from].place, network.towers[link.to].place)
+    fades = skies.map(sky => link.radio.fade_db(sky.rain_along(from, to)))
+    states = List.filled_by(skies.size, minute => if is_broken[minute] {
+      LinkState.broken
+    } else {
+      fastest(link.radio, fades[minute])
+    })
+
+    wires.push(states.map(state => Wire { from: link.from, to: link.to, state }))
+    links.push(LinkReport {
+      slowed_minutes: states.count(s => s is :working(_) and s != fastest(link.radio, 0.0)),
+      faded_minutes: states.count(state => state is :faded),
+      broken_minutes: states.count(state => state is :broken),
+      deepest_fade_db: fades.max() else 0.0,
+    })
+  }
+
+  services = List.filled_by(
+    skies.size,
+    minute => best_by_trying_all(
+      tower_states.map(states => states[minute]),
+      wires.map(wire => wire[minute]),
+      network.gateway,
+      network.uplink_mbps,
+    ),
+  )
+  villages =
+    network.villages.map(village => village_report(village, services.map(at => at[village.tower])))
+  Report { villages, towers, links, repairs }
+}
+
+fn expect_agreement(seed: Int, minutes: u32) {
+  (network, season) = random_world(seed, minutes)
+  (report, plain) = (simulate_season(network, season), plain_report(network, season))
+  expect report.repairs == plain.repairs
+  expect report.towers == plain.towers
+  expect report.links == plain.links
+  expect report.villages == plain.villages
+}
+
+test "a short season agrees with the plain model" (seed: Int) { expect_agreement(seed, 200) }
+
+test "a season that runs into a second day agrees with the plain model" {
+  expect_agreement(each(0..8), 1700)
+}
+
+// Without this, a change to the worlds could leave the two agreeing that nothing happens.
+test "the random worlds have every kind of trouble" {
+  reports = List.filled_by(20, seed => {
+    (network, season) = random_world(seed, 200)
+    simulate_season(network, season)
+  })
+
+  villages = reports.flat_map(report => report.villages)
+  causes = villages.flat_map(village => village.losses).map(loss => loss.cause)
+  repairs = reports.flat_map(report => report.repairs)
+  expect causes.count(cause => cause is :flat_battery(_)) >= 10
+  expect causes.count(cause => cause is :broken_tower(_)) >= 10
+  expect causes.count(cause => cause is :rain_fade(_)) >= 10
+  expect causes.count(cause => cause is :broken_link(_)) >= 10
+  expect villages.count(village => village.slow_minutes > 0) >= 10
+  expect repairs.count(done => done.repaired_at is not none and done.closed_trail_minutes > 0) >= 10
+  expect repairs.count(done => done.repaired_at is none) >= 10
+}

@@ -47,8 +47,8 @@ fn Daylight.sun(self, minute: Int) -> F64 {
 type Cell { storm: Storm, east_m: F64, north_m: F64 }
 
 fn Storm.cell_at(self, minute: Int) -> Cell? {
+  if not @start <= minute < Int(@start) + @duration { return none }
   age = minute - @start
-  if not 0 <= age < @duration { return none }
   Cell {
     storm: self,
     east_m: drift(@from.east_m, @to.east_m, age, @duration),
@@ -150,27 +150,74 @@ fn Cell.overlap(self, from: Point, to: Point) -> (F64, F64)? {
   if enters < leaves { (enters, leaves) } else { none }
 }
 
-// A season's storms. Only those under way are looked at, since a season may have thousands.
-pub type Forecast {
-  daylight: Daylight,
-  latest_first: List<Storm>,
-  under_way: List<Storm> = [],
-  minute: Int = 0,
+// Storms that start together stay in the order in which they were listed.
+pub fn earliest_first(storms: [Storm]) -> List<Storm> {
+  claim is_permutation(result, storms) and are_in_order(result)
+
+  storms.sorted_by(storm => storm.start)
 }
 
+spec fn are_in_order(storms: [Storm]) -> Bool {
+  every j in 0..storms.size {
+    every i in 0..j { storms[i].start <= storms[j].start }
+  }
+}
+
+// A season's storms. Only those under way are looked at, since a season may have thousands.
+pub type Forecast {
+  pub readonly daylight: Daylight,
+  pub readonly storms: List<Storm>,
+  // How many of the storms have started.
+  started: Size = 0,
+  under_way: List<Storm> = [],
+  pub readonly minute: Int = 0,
+}
+  claim are_in_order(@storms) and @started <= @storms.size and @minute >= 0
+  claim every id in @started..@storms.size { @storms[id].start >= @minute }
+  claim @under_way == not_over(@storms[..@started], @minute - 1)
+
 pub fn Forecast.new(storms: [Storm], daylight: Daylight) -> Forecast {
-  Forecast { daylight, latest_first: storms.sorted_by(storm => storm.start).reversed() }
+  claim result.storms == earliest_first(storms) and result.daylight == daylight
+  claim result.minute == 0
+
+  Forecast { daylight, storms: earliest_first(storms) }
 }
 
 // Returns the sky for the next minute, starting with minute 0.
 pub fn Forecast.next(edit self) -> Sky {
-  while @latest_first.last() is some(storm) and storm.start <= @minute {
-    @under_way.push(storm)
-    _ = @latest_first.pop()
-  }
+  claim @storms == old @storms and @daylight == old @daylight and @minute == old @minute + 1
+
+  // It's the sky that looking at every storm would give.
+  claim identical(result, Sky(@storms, @daylight, old @minute))
 
   minute = @minute
+  while @storms.get(@started) is some(storm) and storm.start <= minute {
+    invariant @started <= @storms.size and @under_way == not_over(@storms[..@started], minute - 1)
+
+    @under_way.push(storm)
+    @started += 1
+  }
+
   @minute += 1
   @under_way.retain(storm => minute - storm.start < storm.duration)
+  proof ended_storms_stay_over(@storms[..@started], minute)
+  proof only_storms_under_way_matter(@storms, @started, minute)
   Sky(@under_way, @daylight, minute)
+}
+
+spec fn not_over(storms: [Storm], minute: Int) -> [Storm] {
+  storms.filter(storm => minute - storm.start < storm.duration)
+}
+
+proof fn ended_storms_stay_over(storms: [Storm], minute: Int) {
+  claim not_over(not_over(storms, minute - 1), minute) == not_over(storms, minute)
+}
+
+proof fn only_storms_under_way_matter(storms: [Storm], started: Int, minute: Int) {
+  require 0 <= started <= storms.size, 0 <= minute <= Int.max_value()
+  require every i in started..storms.size { storms[i].start > minute }
+  claim identical(
+    not_over(storms[..started], minute).filter_map(storm => storm.cell_at(minute)),
+    storms.filter_map(storm => storm.cell_at(minute)),
+  )
 }

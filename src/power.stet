@@ -49,8 +49,38 @@ pub spec fn Supply.restarts_only_at_recovery(self, before: Supply) -> Bool {
     }
 }
 
+// Says that this is how a tower with `power` starts the season.
+pub spec fn Supply.starts_with(self, power: Power) -> Bool {
+  @power == power and match power {
+    :mains => @state is :powered
+    :solar(Solar { battery, .. }) => @joules == battery.initial_wh * 3600
+      and @state == if battery.initial_wh >= battery.cutoff_wh { :powered } else { :flat }
+  }
+}
+
+// Says that this is the supply `before`, exactly one minute later.
+pub spec fn Supply.follows(self, before: Supply, harvest: Int, is_broken: Bool) -> Bool {
+  @power == before.power and (@state is :broken) == is_broken and match @power {
+    :mains => @state is not :flat
+    :solar(Solar { load_watts, battery, .. }) => {
+      available = before.joules + harvest
+      needed = load_watts * 60
+
+      // It runs whenever it may, and pays for exactly the minutes that it runs.
+      (@state is :powered)
+          == (not is_broken
+            and (before.state is :powered or before.joules >= battery.recovery_wh * 3600)
+            and available - needed >= battery.cutoff_wh * 3600)
+        and @joules == min(
+          available - (if @state is :powered { needed } else { 0 }),
+          battery.capacity_wh * 3600,
+        )
+    }
+  }
+}
+
 pub fn Supply.new(power: Power) -> Supply {
-  claim result.power == power
+  claim result.starts_with(power)
 
   :solar(Solar { battery, .. }) = power else return Supply { power, joules: 0, state: :powered }
   state: TowerState = if battery.initial_wh < battery.cutoff_wh { :flat } else { :powered }
@@ -62,8 +92,17 @@ pub fn Supply.charge_wh(self) -> F64? {
   if @power is :solar(_) { F64(@joules) / F64(joules_per_wh) } else { none }
 }
 
+// The panels' share of their rating, to the nearest joule. It's never more than the rating itself.
+pub spec fn Power.exact_harvest(self, sunlight: F64) -> Int {
+  :solar(solar) = self else return 0
+  rating = solar.panel_watts * 60
+  (F64(rating) * sunlight).round().to_int(0, rating) else 0
+}
+
 // Returns the joules that the panels make in one minute of `sunlight`, which is from 0 to 1.
 pub fn Power.harvest(self, sunlight: F64) -> Size {
+  claim result == @exact_harvest(sunlight)
+
   :solar(solar) = self else return 0
   full_sun = Int(solar.panel_watts) * seconds_per_minute
   (F64(full_sun) * sunlight).round().to_int(0, full_sun) else panic("sunlight is from 0 to 1")
@@ -72,22 +111,7 @@ pub fn Power.harvest(self, sunlight: F64) -> Size {
 // Passes one minute, in which the panels make `harvest` joules. A tower that's off draws nothing,
 // and its panels still charge its battery.
 pub fn Supply.step(edit self, harvest: Size, is_broken: Bool) {
-  claim (@state is :broken) == is_broken
-  claim if @power is :mains { @state is not :flat }
-  claim if @power is :solar(solar) {
-    available = old @joules + harvest
-    needed = solar.load_watts * 60
-
-    // It runs whenever it may, and pays for exactly the minutes that it runs.
-    (@state is :powered)
-        == (not is_broken
-          and (old @state is :powered or old @joules >= solar.battery.recovery_wh * 3600)
-          and available - needed >= solar.battery.cutoff_wh * 3600)
-      and @joules == min(
-        available - (if @state is :powered { needed } else { 0 }),
-        solar.battery.capacity_wh * 3600,
-      )
-  }
+  claim @follows(old self, harvest, is_broken)
 
   :solar(Solar { load_watts, battery, .. }) = @power else {
     @state = if is_broken { :broken } else { :powered }

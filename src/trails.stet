@@ -19,14 +19,32 @@ pub data Access { walk_minutes: Minutes, opens_at: Int = 0 }
 
 pub fn Access.is_open(self, minute: Int) -> Bool { minute >= @opens_at }
 
+pub spec fn Crossing.is_flooded(self, sky: Sky) -> Bool {
+  sky.exact_rain_at(@place) >= @closes_at_mm_per_hour
+}
+
+// Says that this is the trail `before`, after one minute's rain. It's closed until every crossing
+// has drained, and for no longer.
+pub spec fn Access.follows(
+  self,
+  before: Access,
+  crossings: [Crossing],
+  sky: Sky,
+  minute: Int,
+) -> Bool {
+  @walk_minutes == before.walk_minutes
+    and @opens_at >= before.opens_at
+    and (every crossing in crossings {
+      if crossing.is_flooded(sky) { @opens_at > minute + crossing.drain_minutes }
+    })
+    and (@opens_at == before.opens_at or any crossing in crossings {
+      crossing.is_flooded(sky) and @opens_at == minute + crossing.drain_minutes + 1
+    })
+}
+
 // Applies one minute's rain.
 pub fn Access.soak(edit self, crossings: [Crossing], sky: Sky, minute: Minutes) {
-  claim @walk_minutes == old @walk_minutes and @opens_at >= old @opens_at
-  claim every crossing in crossings {
-    if sky.rain_at(crossing.place) >= crossing.closes_at_mm_per_hour {
-      @opens_at > minute + crossing.drain_minutes
-    }
-  }
+  claim @follows(old self, crossings, sky, minute)
 
   for crossing in crossings {
     if sky.rain_at(crossing.place) >= crossing.closes_at_mm_per_hour {

@@ -81,8 +81,18 @@ pub fn Sky.new(storms: [Storm], daylight: Daylight, minute: Int) -> Sky {
   }
 }
 
+pub spec fn Sky.exact_rain_at(self, place: Point) -> Int {
+  @cells.sum(cell => if cell.is_near(place, cell.storm.rain_radius_m) {
+    Int(cell.storm.rain_mm_per_hour)
+  } else {
+    0
+  })
+}
+
 // Returns the rain, in millimeters an hour.
 pub fn Sky.rain_at(self, place: Point) -> Int {
+  claim result == @exact_rain_at(place)
+
   @cells.sum(cell => if cell.is_near(place, cell.storm.rain_radius_m) {
     Int(cell.storm.rain_mm_per_hour)
   } else {

@@ -55,7 +55,7 @@ pub fn Repairs.step(edit self, trails: [Access], minute: Minutes, is_day: Bool) 
     _ = @latest_first.pop()
   }
 
-  if is_day { @technician.step(edit @jobs, trails, minute) }
+  if is_day { _ = @technician.step(edit @jobs, trails, minute) }
 
   var damage = Damage {}
   for job in @jobs {

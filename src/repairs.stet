@@ -1,7 +1,9 @@
 // Breaks equipment at the times that the planner gave, and follows each repair to its end.
 
+part repairs_rules, repairs_proof
+
 import ./routing { LinkId, TowerId }
-import ./technician { Job, Technician }
+import ./technician { Job, Technician, has_job_at }
 import ./trails { Access }
 import ./weather { Minutes }
 
@@ -26,15 +28,25 @@ pub data RepairReport {
 }
 
 pub type Repairs {
-  breakdowns: List<Breakdown>,
+  pub readonly breakdowns: List<Breakdown>,
   // The ids of the breakdowns that are still to come.
   latest_first: List<Size>,
   jobs: List<Job>,
-  technician: Technician,
+  pub readonly technician: Technician,
   pub readonly reports: List<RepairReport>,
+  // The minute that's about to pass.
+  pub readonly minute: ProofOnly<Int>,
+  // The minutes of work that each breakdown still needs.
+  pub readonly work_left: ProofOnly<List<Int>>,
 }
+  claim @reports.size == @breakdowns.size and @work_left.size == @breakdowns.size
+  claim are_to_come(@latest_first, @breakdowns, @work_left, @minute)
+  claim is_queue(@jobs, @breakdowns, @work_left, @minute)
+  claim every job in @jobs { job.minutes_left > 0 }
 
 pub fn Repairs.new(breakdowns: [Breakdown]) -> Repairs {
+  claim result.starts_with(breakdowns)
+
   ids = List.filled_by(breakdowns.size, id => Size(id))
   Repairs {
     breakdowns,
@@ -42,6 +54,8 @@ pub fn Repairs.new(breakdowns: [Breakdown]) -> Repairs {
     jobs: [],
     technician: Technician(),
     reports: List.filled(breakdowns.size, RepairReport {}),
+    minute: proof_only(0),
+    work_left: proof_only(breakdowns.map(breakdown => Int(breakdown.work_minutes))),
   }
 }
 
@@ -50,25 +64,134 @@ pub data Damage { towers: Set<TowerId> = Set(), links: Set<LinkId> = Set() }
 
 // Passes one minute, and returns what was broken during it.
 pub fn Repairs.step(edit self, trails: [Access], minute: Minutes, is_day: Bool) -> Damage {
-  while @latest_first.last() is some(id) and @breakdowns[id].minute <= minute {
-    @jobs.push(Job { id, tower: @breakdowns[id].tower, minutes_left: @breakdowns[id].work_minutes })
-    _ = @latest_first.pop()
+  proved require minute == @minute
+  claim @breakdowns == old @breakdowns and @minute == minute + 1
+  claim @is_safe_after(old self, trails)
+  claim @does_duty_after(old self, trails, is_day)
+  claim @reports_after(old self, trails)
+  claim every tower: TowerId {
+    result.towers.has(tower) == (old self).is_tower_broken(tower)
   }
 
-  if is_day { _ = @technician.step(edit @jobs, trails, minute) }
+  claim every link: LinkId { result.links.has(link) == (old self).is_link_broken(link) }
+
+  add_jobs(edit @jobs, edit @latest_first, @breakdowns, minute, @work_left)
+  spec queue = @jobs
+  worked_on = if is_day { @technician.step(edit @jobs, trails, minute) } else { none }
+  @work_left = proof_only(
+    if worked_on is some(at) {
+      @work_left.with_item_at(@jobs[at].id, @jobs[at].minutes_left)
+    } else {
+      @work_left
+    }
+  )
+
+  proof {
+    destination_is_right(old self, queue, trails)
+    if (old self).technician.destination(queue, trails, minute) is some(tower) {
+      first_job_is_oldest(old self, queue, tower)
+      prove has_job_at(@jobs, tower) == (old self).has_work_at(tower, @work_left)
+    }
+  }
+
+  damage = damage_from(@jobs, @breakdowns)
+  update_reports(edit @reports, @jobs, trails, minute)
+  @jobs.retain(job => job.minutes_left > 0)
+  @minute = proof_only(minute + 1)
+  prove if is_day and (old self).technician.destination(queue, trails, minute) is some(tower) {
+    0 <= tower < trails.size and @made_trip(old self, tower, trails)
+  }
+
+  damage
+}
+
+// Adds a job for each of this minute's breakdowns.
+fn add_jobs(
+  edit jobs: List<Job>,
+  edit latest_first: List<Size>,
+  breakdowns: [Breakdown],
+  minute: Minutes,
+  work_left: ProofOnly<List<Int>>,
+) {
+  proved require are_to_come(latest_first, breakdowns, work_left, minute)
+  proved require is_queue(jobs, breakdowns, work_left, minute)
+  proved require every job in jobs { job.minutes_left > 0 }
+  claim are_to_come(latest_first, breakdowns, work_left, minute + 1)
+  claim is_queue(jobs, breakdowns, work_left, minute + 1)
+  claim every job in jobs { job.minutes_left > 0 }
+
+  while latest_first.last() is some(id) and breakdowns[id].minute <= minute {
+    invariant latest_first.is_prefix_of(old latest_first)
+    invariant are_jobs(jobs, breakdowns, work_left, minute + 1)
+    invariant every job in jobs { job.minutes_left > 0 }
+    invariant every job in jobs {
+      every other in latest_first { is_older(breakdowns, job.id, other) }
+    }
+
+    invariant every other in 0..breakdowns.size {
+      if work_left[other] > 0 { latest_first.has(other) or has_job_for(jobs, other) }
+    }
+
+    jobs.push(Job { id, tower: breakdowns[id].tower, minutes_left: breakdowns[id].work_minutes })
+    _ = latest_first.pop()
+  }
+}
+
+fn damage_from(jobs: [Job], breakdowns: [Breakdown]) -> Damage {
+  proved require every job in jobs { job.id < breakdowns.size }
+  claim every tower: TowerId {
+    result.towers.has(tower) == any job in jobs {
+      job.tower == tower and breakdowns[job.id].part is :whole_tower
+    }
+  }
+
+  claim every link: LinkId {
+    result.links.has(link) == any job in jobs { breakdowns[job.id].part == :radio(link) }
+  }
 
   var damage = Damage {}
-  for job in @jobs {
-    _ = match @breakdowns[job.id].part {
+  for job in jobs {
+    _ = match breakdowns[job.id].part {
       :whole_tower => damage.towers.add(job.tower)
       :radio(link) => damage.links.add(link)
     }
+  }
 
-    edit report = @reports[job.id]
+  damage
+}
+
+fn update_reports(edit reports: [RepairReport], jobs: [Job], trails: [Access], minute: Minutes) {
+  proved require every job in jobs { job.id < reports.size }
+  proved require every j in 0..jobs.size {
+    every i in 0..j { jobs[i].id != jobs[j].id }
+  }
+
+  claim every id in 0..reports.size { has_job_for(jobs, id) or reports[id] == (old reports)[id] }
+  claim every job in jobs {
+    reports[job.id].follows(
+      (old reports)[job.id],
+      is_open(trails, job.tower, minute),
+      job.minutes_left,
+      minute,
+    )
+  }
+
+  for at, job in jobs {
+    invariant every id in 0..reports.size {
+      has_job_for(jobs[..at], id) or reports[id] == (old reports)[id]
+    }
+
+    invariant every done in jobs[..at] {
+      reports[done.id].follows(
+        (old reports)[done.id],
+        is_open(trails, done.tower, minute),
+        done.minutes_left,
+        minute,
+      )
+    }
+
+    edit report = reports[job.id]
     if not trails[job.tower].is_open(minute) { report.closed_trail_minutes += 1 }
     if job.minutes_left == 0 { report.repaired_at = Int(minute) + 1 }
   }
-
-  @jobs.retain(job => job.minutes_left > 0)
-  damage
 }

@@ -36,6 +36,7 @@ pub type Simulation {
   claim @supplies.size == @network.towers.size and @ledgers.size == @network.villages.size
   claim every id, supply in @supplies { supply.power == @network.towers[id].power }
   claim every ledger in @ledgers { ledger.minutes == @minute }
+  claim @repairs.minute == @minute
 
 pub fn Simulation.new(network: Network, season: Season) -> Simulation fails BadPlan {
   claim if succeeds {

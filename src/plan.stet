@@ -61,9 +61,10 @@ pub BadPlan is Shown {
   }
 }
 
-// Says that `mesh` has this network's towers, links and gateway.
+// Says that `mesh` has this network's towers, links, gateway and uplink.
 pub spec fn Network.has_shape(self, mesh: Mesh) -> Bool {
   mesh.gateway == @gateway
+    and mesh.uplink == @uplink_mbps
     and mesh.links_at.size == @towers.size
     and mesh.links.size == @links.size
     and (every id, link in @links {

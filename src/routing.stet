@@ -66,28 +66,38 @@ pub fn Mesh.new(tower_count: Size, links: [Ends], gateway: TowerId, uplink: Mbps
   Mesh { gateway, uplink, links, links_at }
 }
 
-// Says whether a working link joins two towers.
-spec fn Mesh.joins(self, now: Conditions, a: Int, b: Int) -> Bool {
+// Says whether two towers are joined by a working link that's at least as fast as `mbps`.
+spec fn Mesh.joins(self, now: Conditions, a: Int, b: Int, mbps: Int) -> Bool {
   any id, ends in @links {
-    now.links.get(id) is some(:working(_))
+    now.links.get(id) is some(:working(speed))
+      and speed >= mbps
       and ((ends.from == a and ends.to == b) or (ends.from == b and ends.to == a))
   }
 }
 
-// Says whether `chain` leads from the gateway to `tower` by powered towers and working links.
-spec fn Mesh.is_chain(self, now: Conditions, chain: [Int], tower: Int) -> Bool {
+// Says whether `chain` leads from the gateway to `tower` by powered towers and working links, and
+// whether those links and the uplink are all at least as fast as `mbps`.
+spec fn Mesh.is_chain(self, now: Conditions, chain: [Int], tower: Int, mbps: Int) -> Bool {
   chain.size > 0
     and chain[0] == @gateway
     and chain[chain.size - 1] == tower
+    and @uplink >= mbps
     and (every stop in chain { now.towers.get(stop) is some(:powered) })
-    and (every i in 1..chain.size { @joins(now, chain[i - 1], chain[i]) })
+    and (every i in 1..chain.size { @joins(now, chain[i - 1], chain[i], mbps) })
 }
 
 spec data Chain { towers: List<Int> }
 
-pub spec fn Mesh.has_chain(self, now: Conditions, tower: Int) -> Bool {
-  any chain: Chain { @is_chain(now, chain.towers, tower) }
+pub spec fn Mesh.has_chain_at(self, now: Conditions, tower: Int, mbps: Int) -> Bool {
+  any chain: Chain { @is_chain(now, chain.towers, tower, mbps) }
 }
+
+// Says whether there's a chain of any speed.
+pub spec fn Mesh.has_chain(self, now: Conditions, tower: Int) -> Bool {
+  @has_chain_at(now, tower, 0)
+}
+
+pub spec fn Service.delivers(self, mbps: Int) -> Bool { self is :served(speed) and speed >= mbps }
 
 // Says whether the tower or link that `cause` names is down in the way that it says.
 pub spec fn Conditions.shows(self, cause: Cause) -> Bool {
@@ -107,12 +117,17 @@ pub fn Mesh.route(self, now: Conditions) -> List<Service> {
   // **Service.**
   claim every tower, service in result { (service is :served(_)) == @has_chain(now, tower) }
 
+  // Its speed is that of its fastest chain.
+  claim every tower, service in result {
+    every mbps: u32 { service.delivers(mbps) == @has_chain_at(now, tower, mbps) }
+  }
+
   // **Fair blame.**
   claim every service in result {
     if service is :cut_off(_, cause) { now.shows(cause) }
   }
 
-  proof chain_exists(self, now, Chain { towers: [@gateway] }, @gateway)
+  proof chain_exists(self, now, Chain { towers: [@gateway] }, @gateway, @uplink)
   var best = List.filled(@links_at.size, Service.isolated)
   best[@gateway] = Service.served(@uplink).through_tower(@gateway, now.towers[@gateway])
 
@@ -129,11 +144,11 @@ pub fn Mesh.route(self, now: Conditions) -> List<Service> {
   }
 
   prove every tower in 0..best.size {
-    every chain: Chain {
-      if @is_chain(now, chain.towers, tower) { best[tower] is :served(_) }
+    every mbps: u32 {
+      best[tower].delivers(mbps) == @has_chain_at(now, tower, mbps)
     }
   } by {
-    chain_is_served(self, now, best, chain.towers, tower)
+    search_is_exact(self, now, best, tower, mbps)
   }
 
   best
@@ -164,7 +179,11 @@ fn Mesh.offer(
     offered =
       service.through_link(link, now.links[link]).through_tower(neighbor, now.towers[neighbor])
     if offered.beats(best[neighbor]) {
-      proof chain_grows(self, now, tower, neighbor)
+      proof if service is :served(speed) and offered is :served(slowest) {
+        chain_carries_less(self, now, tower, speed, slowest)
+        chain_grows(self, now, tower, neighbor, slowest)
+      }
+
       best[neighbor] = offered
       improved.push_back(neighbor)
     }

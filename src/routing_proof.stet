@@ -4,19 +4,24 @@
 
 part of routing
 
+spec fn delivers(best: [Service], tower: Int, mbps: Int) -> Bool {
+  best.get(tower) is some(service) and service.delivers(mbps)
+}
+
 // This holds throughout the search.
 spec fn Mesh.is_sound(self, now: Conditions, best: [Service]) -> Bool {
   best.size == @links_at.size
-    and (now.towers.get(@gateway) is not some(:powered) or best.get(@gateway) is some(:served(_)))
+    and (now.towers.get(@gateway) is not some(:powered) or delivers(best, @gateway, @uplink))
     and (every tower, service in best {
-      if service is :served(_) { @has_chain(now, tower) }
+      if service is :served(speed) { @has_chain_at(now, tower, speed) }
     })
     and (every service in best {
       if service is :cut_off(_, cause) { now.shows(cause) }
     })
 }
 
-// If the tower is served, so is each powered neighbor that it can reach by one of `links`.
+// If the tower is served, so is each powered neighbor that it can reach by one of `links`, at no
+// less than the speed that the tower and that link allow.
 spec fn Mesh.has_offered(
   self,
   now: Conditions,
@@ -25,44 +30,83 @@ spec fn Mesh.has_offered(
   links: [LinkId],
 ) -> Bool {
   every link in links {
-    if best.get(tower) is some(:served(_))
-        and now.links.get(link) is some(:working(_))
+    if best.get(tower) is some(:served(speed))
+        and now.links.get(link) is some(:working(limit))
         and @links.get(link) is some(ends) {
       neighbor = if ends.from == tower { ends.to } else { ends.from }
-      now.towers.get(neighbor) is not some(:powered) or best.get(neighbor) is some(:served(_))
+      now.towers.get(neighbor) is not some(:powered) or delivers(best, neighbor, min(speed, limit))
     }
   }
 }
 
-// No tower has lost its service, and each one that changed is queued.
+// No tower has lost any speed, and each one that changed is queued.
 spec fn only_improves(before: [Service], after: [Service], queued: [TowerId]) -> Bool {
   before.size == after.size and every tower in 0..before.size {
     (after[tower] == before[tower] or queued.has(tower))
-      and (before[tower] is not :served(_) or after[tower] is :served(_))
+      and (before[tower] is not :served(speed) or after[tower].delivers(speed))
   }
 }
 
-proof fn chain_exists(mesh: Mesh, now: Conditions, chain: Chain, tower: Int) {
-  claim if mesh.is_chain(now, chain.towers, tower) { mesh.has_chain(now, tower) }
+proof fn chain_exists(mesh: Mesh, now: Conditions, chain: Chain, tower: Int, mbps: Int) {
+  claim if mesh.is_chain(now, chain.towers, tower, mbps) { mesh.has_chain_at(now, tower, mbps) }
 }
 
-proof fn chain_grows(mesh: Mesh, now: Conditions, tower: Int, neighbor: Int) {
-  spec can_hop = mesh.joins(now, tower, neighbor) and now.towers.get(neighbor) is some(:powered)
-  claim if can_hop and mesh.has_chain(now, tower) { mesh.has_chain(now, neighbor) }
+proof fn chain_carries_less(mesh: Mesh, now: Conditions, tower: Int, mbps: Int, less: Int) {
+  claim if less <= mbps and mesh.has_chain_at(now, tower, mbps) {
+    mesh.has_chain_at(now, tower, less)
+  }
 
   prove every chain: Chain {
-    if can_hop and mesh.is_chain(now, chain.towers, tower) { mesh.has_chain(now, neighbor) }
+    if less <= mbps and mesh.is_chain(now, chain.towers, tower, mbps) {
+      mesh.has_chain_at(now, tower, less)
+    }
   } by {
-    chain_exists(mesh, now, Chain { towers: chain.towers + [neighbor] }, neighbor)
+    chain_exists(mesh, now, chain, tower, less)
   }
 }
 
-proof fn chain_is_served(mesh: Mesh, now: Conditions, best: [Service], chain: [Int], tower: Int) {
+proof fn chain_grows(mesh: Mesh, now: Conditions, tower: Int, neighbor: Int, mbps: Int) {
+  spec can_hop =
+    mesh.joins(now, tower, neighbor, mbps) and now.towers.get(neighbor) is some(:powered)
+  claim if can_hop and mesh.has_chain_at(now, tower, mbps) {
+    mesh.has_chain_at(now, neighbor, mbps)
+  }
+
+  prove every chain: Chain {
+    if can_hop and mesh.is_chain(now, chain.towers, tower, mbps) {
+      mesh.has_chain_at(now, neighbor, mbps)
+    }
+  } by {
+    chain_exists(mesh, now, Chain { towers: chain.towers + [neighbor] }, neighbor, mbps)
+  }
+}
+
+proof fn chain_is_served(
+  mesh: Mesh,
+  now: Conditions,
+  best: [Service],
+  chain: [Int],
+  tower: Int,
+  mbps: Int,
+) {
   require mesh.is_sound(now, best)
   require every other in 0..best.size { mesh.has_offered(now, best, other, mesh.links_at[other]) }
-  claim if mesh.is_chain(now, chain, tower) { best.get(tower) is some(:served(_)) }
+  claim if mesh.is_chain(now, chain, tower, mbps) { delivers(best, tower, mbps) }
 
   if chain.size > 1 {
-    chain_is_served(mesh, now, best, chain[..chain.size - 1], chain[chain.size - 2])
+    chain_is_served(mesh, now, best, chain[..chain.size - 1], chain[chain.size - 2], mbps)
+  }
+}
+
+proof fn search_is_exact(mesh: Mesh, now: Conditions, best: [Service], tower: Int, mbps: Int) {
+  require mesh.is_sound(now, best), 0 <= tower < best.size
+  require every other in 0..best.size { mesh.has_offered(now, best, other, mesh.links_at[other]) }
+  claim best[tower].delivers(mbps) == mesh.has_chain_at(now, tower, mbps)
+
+  if best[tower] is :served(speed) { chain_carries_less(mesh, now, tower, speed, mbps) }
+  prove every chain: Chain {
+    if mesh.is_chain(now, chain.towers, tower, mbps) { best[tower].delivers(mbps) }
+  } by {
+    chain_is_served(mesh, now, best, chain.towers, tower, mbps)
   }
 }

@@ -1,11 +1,11 @@
 // Takes a network through a season, one minute at a time.
 
 import ./equipment { LinkReport, TowerReport }
-import ./ledger { Entry, Ledger, VillageReport }
+import ./ledger { Entry, Ledger, VillageReport, blames }
 import ./plan { BadPlan, Network, Season, Village }
 import ./power { Supply }
 import ./repairs { RepairReport, Repairs }
-import ./routing { Conditions, LinkState, Mesh, Service }
+import ./routing { Cause, Conditions, LinkState, Mesh, Service }
 import ./trails { Access }
 import ./weather { Forecast, Minutes }
 
@@ -74,7 +74,9 @@ pub fn Simulation.step(edit self) -> Conditions {
     if @mesh.has_chain(result, village.tower) {
       lost == 0
     } else {
-      lost == 1 and @ledgers[id].latest_cause() is some(cause) and result.shows(cause)
+      lost == 1 and any cause: Cause {
+        blames(@ledgers[id].so_far.outages, old @minute, cause) and result.shows(cause)
+      }
     }
   }
 

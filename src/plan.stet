@@ -5,7 +5,7 @@ import ./radio { Radio }
 import ./repairs { Breakdown }
 import ./routing { Conditions, Ends, LinkId, LinkState, Mbps, Mesh, TowerId, TowerState }
 import ./trails { Trail }
-import ./weather { Daylight, Minutes, Point, Storm }
+import ./weather { Daylight, Minutes, Point, Sky, Storm, earliest_first }
 
 pub data Tower { place: Point, power: Power, trail: Trail }
 
@@ -35,6 +35,10 @@ pub data Season {
   daylight: Daylight,
   storms: List<Storm>,
   breakdowns: List<Breakdown>,
+}
+
+pub spec fn Season.sky_at(self, minute: Minutes) -> Sky {
+  Sky(earliest_first(@storms), @daylight, minute)
 }
 
 // Why a plan can't be simulated. Each number is the faulty item's position in its list.

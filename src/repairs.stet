@@ -62,18 +62,17 @@ pub fn Repairs.new(breakdowns: [Breakdown]) -> Repairs {
 // The equipment that's broken during one minute.
 pub data Damage { towers: Set<TowerId> = Set(), links: Set<LinkId> = Set() }
 
+// Says that this is what's broken during the minute that `repairs` is about to pass.
+pub spec fn Damage.is_of(self, repairs: Repairs) -> Bool {
+  (every tower: TowerId { @towers.has(tower) == repairs.is_tower_broken(tower) })
+    and (every link: LinkId { @links.has(link) == repairs.is_link_broken(link) })
+}
+
 // Passes one minute, and returns what was broken during it.
 pub fn Repairs.step(edit self, trails: [Access], minute: Minutes, is_day: Bool) -> Damage {
   proved require minute == @minute
-  claim @breakdowns == old @breakdowns and @minute == minute + 1
-  claim @is_safe_after(old self, trails)
-  claim @does_duty_after(old self, trails, is_day)
-  claim @reports_after(old self, trails)
-  claim every tower: TowerId {
-    result.towers.has(tower) == (old self).is_tower_broken(tower)
-  }
-
-  claim every link: LinkId { result.links.has(link) == (old self).is_link_broken(link) }
+  claim @follows(old self, trails, is_day)
+  claim result.is_of(old self)
 
   add_jobs(edit @jobs, edit @latest_first, @breakdowns, minute, @work_left)
   spec queue = @jobs

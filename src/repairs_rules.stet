@@ -14,6 +14,15 @@ pub spec fn Repairs.starts_with(self, breakdowns: [Breakdown]) -> Bool {
     })
 }
 
+// Says that these are the repairs `before`, exactly one minute later.
+pub spec fn Repairs.follows(self, before: Repairs, trails: [Access], is_day: Bool) -> Bool {
+  @breakdowns == before.breakdowns
+    and @minute == before.minute + 1
+    and @is_safe_after(before, trails)
+    and @does_duty_after(before, trails, is_day)
+    and @reports_after(before, trails)
+}
+
 // Says that a breakdown has happened by the minute that's about to pass, and isn't repaired.
 pub spec fn Repairs.is_waiting(self, id: Int) -> Bool {
   0 <= id < @breakdowns.size and @breakdowns[id].minute <= @minute and @work_left[id] > 0
@@ -33,7 +42,7 @@ pub spec fn Repairs.is_link_broken(self, link: Int) -> Bool {
 
 // **Safe trails.** Nobody walks a closed trail, and nothing is repaired from afar or faster than
 // the clock.
-pub spec fn Repairs.is_safe_after(self, before: Repairs, trails: [Access]) -> Bool {
+spec fn Repairs.is_safe_after(self, before: Repairs, trails: [Access]) -> Bool {
   @technician.walked_safely(before.technician, trails, before.minute)
     and (every id, breakdown in before.breakdowns {
       @work_left.get(id) is some(left)
@@ -46,7 +55,7 @@ pub spec fn Repairs.is_safe_after(self, before: Repairs, trails: [Access]) -> Bo
 }
 
 // Says that the technician spent the minute on the right trip, or else had nothing to do.
-pub spec fn Repairs.does_duty_after(self, before: Repairs, trails: [Access], is_day: Bool) -> Bool {
+spec fn Repairs.does_duty_after(self, before: Repairs, trails: [Access], is_day: Bool) -> Bool {
   if is_day and before.can_make_trip(trails) {
     any tower in 0..trails.size {
       before.is_destination(tower, trails) and @made_trip(before, tower, trails)
@@ -111,7 +120,7 @@ spec fn is_open(trails: [Access], tower: Int, minute: Int) -> Bool {
 }
 
 // Says that the minute was entered in the report of each breakdown that was waiting, and no other.
-pub spec fn Repairs.reports_after(self, before: Repairs, trails: [Access]) -> Bool {
+spec fn Repairs.reports_after(self, before: Repairs, trails: [Access]) -> Bool {
   @reports.size == before.reports.size and every id, report in @reports {
     if before.is_waiting(id) {
       was_open = is_open(trails, before.breakdowns[id].tower, before.minute)

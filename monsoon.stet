@@ -1,12 +1,22 @@
 // Drifts storms across a chain of solar-powered radio relays, and reports each village's time
 // without service, traced to the tower or link responsible.
 
+import ./src/history { History }
 import ./src/plan { BadPlan, Network, Season }
 import ./src/simulation { Report, Simulation }
 
 // Takes a network through a season, a minute at a time. Nothing is random, so to value an upgrade,
 // change the network and run the same season again.
 export fn simulate_season(network: Network, season: Season) -> Report fails BadPlan {
+  // The report tells what happened in every minute of this season, by the rules in history.stet.
+  claim if succeeds {
+    any history: History {
+      history.is_of(network, season)
+        and history.minutes.size == season.minutes
+        and history.is_told_by(result, network)
+    }
+  }
+
   // **Counted once.**
   claim if succeeds {
     result.villages.size == network.villages.size
@@ -14,6 +24,6 @@ export fn simulate_season(network: Network, season: Season) -> Report fails BadP
   }
 
   var simulation = Simulation(network, season)
-  while simulation.minute < season.minutes { _ = simulation.step() }
+  while simulation.minute < season.minutes { simulation.step() }
   simulation.report()
 }

@@ -10,6 +10,11 @@ pub data TowerReport {
   lowest_charge_wh: F64?,
 }
 
+pub spec fn TowerReport.follows(self, before: TowerReport, state: TowerState) -> Bool {
+  @flat_minutes == before.flat_minutes + Int(state is :flat)
+    and @broken_minutes == before.broken_minutes + Int(state is :broken)
+}
+
 pub fn TowerReport.record(edit self, state: TowerState, charge_wh: F64?) {
   match state {
     :powered => {}
@@ -30,6 +35,11 @@ pub data LinkReport {
   broken_minutes: Int = 0,
   // The most that rain faded its path, even while it was broken.
   deepest_fade_db: F64 = 0.0,
+}
+
+pub spec fn LinkReport.follows(self, before: LinkReport, state: LinkState) -> Bool {
+  @faded_minutes == before.faded_minutes + Int(state is :faded)
+    and @broken_minutes == before.broken_minutes + Int(state is :broken)
 }
 
 pub fn LinkReport.record(edit self, state: LinkState, when_dry: LinkState, fade_db: F64) {

@@ -1,12 +1,30 @@
-// The rules that a season's minutes keep, as the claims state them. None of this is built into the
-// library.
+// What it means for a report to be true: it tells a history whose every minute keeps these rules.
+// Only claims use this, and none of it is built into the library.
 
-import ./plan { Network, Season, Tower }
+import ./equipment { LinkReport, TowerReport }
+import ./ledger { Outage, VillageReport, blames }
+import ./plan { Network, Season, Tower, Village }
 import ./power { Supply }
 import ./repairs { Damage, Repairs }
-import ./routing { Conditions, LinkState }
+import ./routing { Cause, Conditions, LinkState, Mesh }
+import ./simulation { Report }
 import ./trails { Access }
 import ./weather { Minutes, Sky }
+
+pub spec data History { mesh: Mesh, start: State, minutes: List<Minute> }
+
+// How things stood when a minute began.
+pub spec fn History.state_at(self, minute: Int) -> State {
+  if @minutes.get(minute - 1) is some(before) { before.end } else { @start }
+}
+
+// Says that this is what happens to `network` in the first minutes of `season`.
+pub spec fn History.is_of(self, network: Network, season: Season) -> Bool {
+  network.has_shape(@mesh)
+    and @start.starts(network, season)
+    and @minutes.size <= season.minutes
+    and (every at, minute in @minutes { minute.follows(@state_at(at), network, season, u32(at)) })
+}
 
 // How things stand between two minutes. The lists have an item for each tower.
 pub spec data State { trails: List<Access>, repairs: Repairs, supplies: List<Supply> }
@@ -31,6 +49,7 @@ pub spec fn Minute.follows(
   season: Season,
   minute: Minutes,
 ) -> Bool {
+  opaque
   sky = season.sky_at(minute)
   are_soaked(@end.trails, start.trails, network, sky, minute)
     and start.repairs.minute == minute
@@ -91,4 +110,65 @@ pub spec fn is_link_state(
   to = network.towers.get(link.to) else return false
   if damage.links.has(id) { return state is :broken }
   state == link.radio.state_at(link.radio.fade_db(sky.rain_along(from.place, to.place)))
+}
+
+// Says that `report` has exactly what happened in this history.
+pub spec fn History.is_told_by(self, report: Report, network: Network) -> Bool {
+  report.villages.size == network.villages.size
+    and (every id, village in network.villages {
+      tells_village(report.villages[id], village, @mesh, @minutes)
+    })
+    and report.towers.size == network.towers.size
+    and (every id, tower in report.towers { tells_tower(tower, id, @minutes) })
+    and report.links.size == network.links.size
+    and (every id, link in report.links { tells_link(link, id, @minutes) })
+    and report.repairs == @state_at(@minutes.size).repairs.reports
+}
+
+// **Service. Counted once.**
+pub spec fn tells_village(
+  report: VillageReport,
+  village: Village,
+  mesh: Mesh,
+  minutes: [Minute],
+) -> Bool {
+  report.counts_once(minutes.size)
+    and report.lost_minutes
+      == minutes.count(minute => not mesh.has_chain(minute.conditions, village.tower))
+    and report.slow_minutes == minutes.count(minute => is_slow(village, mesh, minute.conditions))
+    and (every at, minute in minutes {
+      tells_minute(report.outages, at, village, mesh, minute.conditions)
+    })
+}
+
+pub spec fn is_slow(village: Village, mesh: Mesh, now: Conditions) -> Bool {
+  mesh.has_chain(now, village.tower)
+    and not mesh.has_chain_at(now, village.tower, village.needs_mbps)
+}
+
+// **Fair blame.** A minute is in an outage exactly when there's no chain, and its cause was down
+// then.
+pub spec fn tells_minute(
+  outages: [Outage],
+  at: Int,
+  village: Village,
+  mesh: Mesh,
+  now: Conditions,
+) -> Bool {
+  (any cause: Cause { blames(outages, at, cause) }) == (not mesh.has_chain(now, village.tower))
+    and (every cause: Cause {
+      if blames(outages, at, cause) { now.shows(cause) }
+    })
+}
+
+pub spec fn tells_tower(report: TowerReport, id: Int, minutes: [Minute]) -> Bool {
+  report.flat_minutes == minutes.count(minute => minute.conditions.towers.get(id) is some(:flat))
+    and report.broken_minutes
+      == minutes.count(minute => minute.conditions.towers.get(id) is some(:broken))
+}
+
+pub spec fn tells_link(report: LinkReport, id: Int, minutes: [Minute]) -> Bool {
+  report.faded_minutes == minutes.count(minute => minute.conditions.links.get(id) is some(:faded))
+    and report.broken_minutes
+      == minutes.count(minute => minute.conditions.links.get(id) is some(:broken))
 }

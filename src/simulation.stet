@@ -1,7 +1,12 @@
 // Takes a network through a season, one minute at a time.
 
+part simulation_proof
+
 import ./equipment { LinkReport, TowerReport }
-import ./history { Minute, State, are_faded, are_powered, are_soaked, harvest_at, is_link_state }
+import ./history {
+  History, Minute, State, are_faded, are_powered, are_soaked, harvest_at, is_link_state, is_slow,
+  tells_link, tells_tower, tells_village, tells_minute,
+}
 import ./ledger { Entry, Ledger, VillageReport, blames }
 import ./plan { BadPlan, Network, Season, Village }
 import ./power { Supply }
@@ -20,8 +25,7 @@ pub data Report {
 
 pub type Simulation {
   pub readonly network: Network,
-  pub readonly season: ProofOnly<Season>,
-  pub readonly mesh: Mesh,
+  mesh: Mesh,
   pub readonly minute: Minutes = 0,
   forecast: Forecast,
   repairs: Repairs,
@@ -32,98 +36,90 @@ pub type Simulation {
   // This has an item for each link.
   link_reports: List<LinkReport>,
   // This has an item for each village.
-  pub readonly ledgers: List<Ledger>,
+  ledgers: List<Ledger>,
+  pub readonly season: ProofOnly<Season>,
+  pub readonly history: ProofOnly<History>,
 }
-  claim @network.has_shape(@mesh)
-  claim @supplies.size == @network.towers.size and @ledgers.size == @network.villages.size
-  claim every id, supply in @supplies { supply.power == @network.towers[id].power }
+  claim @trails.size == @network.towers.size and @supplies.size == @network.towers.size
+  claim @tower_reports.size == @network.towers.size and @link_reports.size == @network.links.size
+  claim @ledgers.size == @network.villages.size
   claim every ledger in @ledgers { ledger.minutes == @minute }
   claim @repairs.minute == @minute and @forecast.minute == @minute
   claim @forecast.storms == earliest_first(@season.storms)
     and @forecast.daylight == @season.daylight
-  claim @trails.size == @network.towers.size
 
-pub spec fn Simulation.state(self) -> State {
-  State { trails: @trails, repairs: @repairs, supplies: @supplies }
-}
+  // The history keeps the rules, and ends with how things stand now.
+  claim @history.is_of(@network, @season) and @history.minutes.size == @minute
+  claim @history.mesh == @mesh
+  claim @history.state_at(@minute)
+    == State { trails: @trails, repairs: @repairs, supplies: @supplies }
+
+  // The tallies are of that history.
+  claim every id, village in @network.villages {
+    tells_village(@ledgers[id].so_far, village, @mesh, @history.minutes)
+  }
+  claim every id, report in @tower_reports { tells_tower(report, id, @history.minutes) }
+  claim every id, report in @link_reports { tells_link(report, id, @history.minutes) }
 
 pub fn Simulation.new(network: Network, season: Season) -> Simulation fails BadPlan {
   claim if succeeds {
-    result.minute == 0 and result.ledgers.size == network.villages.size
-  }
-
-  claim if succeeds {
-    identical(result.network, network)
-      and result.season == season
-      and result.state().starts(network, season)
+    result.minute == 0 and identical(result.network, network) and result.season == season
   }
 
   mesh = network.mesh()
   season.check_against(mesh)
+  repairs = Repairs(season.breakdowns)
+  trails = network.towers.map(tower => Access { walk_minutes: tower.trail.walk_minutes })
   supplies = network.towers.map(tower => Supply(tower.power))
   Simulation {
     network,
-    season: proof_only(season),
     mesh,
     forecast: Forecast(season.storms, season.daylight),
-    repairs: Repairs(season.breakdowns),
-    trails: network.towers.map(tower => Access { walk_minutes: tower.trail.walk_minutes }),
+    repairs,
+    trails,
     supplies,
     tower_reports: supplies.map(supply => TowerReport { lowest_charge_wh: supply.charge_wh() }),
     link_reports: List.filled(network.links.size, LinkReport {}),
     ledgers: List.filled(network.villages.size, Ledger()),
+    season: proof_only(season),
+    history: proof_only(History { mesh, start: State { trails, repairs, supplies }, minutes: [] }),
   }
 }
 
-// Passes one minute, and returns the state of the equipment during it.
-pub fn Simulation.step(edit self) -> Conditions {
-  claim @minute == old @minute + 1 and identical(@network, old @network)
-
-  claim @season == old @season and identical(@mesh, old @mesh)
-
-  // **No free energy. Safe trails.** Everything takes one step, under this minute's sky.
-  claim any damage: Damage {
-    minute = Minute { damage, conditions: result, end: @state() }
-    minute.follows((old self).state(), @network, @season, old @minute)
-  }
-
-  // **Recovery.**
-  claim every id, supply in @supplies {
-    result.towers[id] == supply.state and supply.restarts_only_at_recovery((old @supplies)[id])
-  }
-
-  // **Service. Counted once. Fair blame.**
-  claim every id, village in @network.villages {
-    lost = @ledgers[id].so_far.lost_minutes - (old @ledgers)[id].so_far.lost_minutes
-    if @mesh.has_chain(result, village.tower) {
-      lost == 0
-    } else {
-      lost == 1 and any cause: Cause {
-        blames(@ledgers[id].so_far.outages, old @minute, cause) and result.shows(cause)
-      }
-    }
-  }
+// Passes one minute.
+pub fn Simulation.step(edit self) {
+  proved require @minute < @season.minutes
+  claim @minute == old @minute + 1 and identical(@network, old @network) and @season == old @season
 
   sky = @forecast.next()
   soak_trails(edit @trails, @network, sky, @minute)
   damage = @repairs.step(@trails, @minute, sky.is_day)
   power_towers(edit @supplies, edit @tower_reports, @network, sky, damage)
   links = fade_links(edit @link_reports, @network, sky, damage)
-
   now = Conditions { towers: @supplies.map(supply => supply.state), links }
-  services = @mesh.route(now)
-  for id, village in @network.villages {
-    @ledgers[id].record(entry_for(village, services[village.tower]))
-  }
+  serve_villages(edit @ledgers, @network.villages, @mesh, now)
 
-  prove Minute {
+  spec latest = Minute {
     damage,
     conditions: now,
     end: State { trails: @trails, repairs: @repairs, supplies: @supplies },
-  }.follows((old self).state(), @network, @season, @minute)
+  }
 
+  proof {
+    prove latest.follows(@history.state_at(@minute), @network, @season, @minute) by {
+      unfold latest.follows(@history.state_at(@minute), @network, @season, @minute)
+    }
+
+    history_grows(@history, latest, @network, @season)
+    prove every id, village in @network.villages {
+      tells_village(@ledgers[id].so_far, village, @mesh, @history.minutes + [latest])
+    } by {
+      ledger_keeps_up(@ledgers[id], (old @ledgers)[id], village, @mesh, @history.minutes, latest)
+    }
+  }
+
+  @history = proof_only(History { ..@history, minutes: @history.minutes + [latest] })
   @minute += 1
-  now
 }
 
 fn soak_trails(edit trails: [Access], network: Network, sky: Sky, minute: Minutes) {
@@ -140,8 +136,9 @@ fn power_towers(
   sky: Sky,
   damage: Damage,
 ) {
-  proved require supplies.size == network.towers.size
+  proved require supplies.size == network.towers.size, reports.size == supplies.size
   claim are_powered(supplies, old supplies, network, sky, damage)
+  claim every id, supply in supplies { reports[id].follows((old reports)[id], supply.state) }
 
   for id, tower in network.towers {
     invariant every done in 0..id {
@@ -152,6 +149,11 @@ fn power_towers(
       )
     }
 
+    invariant every done in 0..id {
+      reports[done].follows((old reports)[done], supplies[done].state)
+    }
+
+    invariant every later in id..reports.size { identical(reports[later], (old reports)[later]) }
     invariant every later in id..supplies.size { supplies[later] == (old supplies)[later] }
 
     supplies[id].step(tower.power.harvest(sky.sunlight_at(tower.place)), damage.towers.has(id))
@@ -165,12 +167,16 @@ fn fade_links(
   sky: Sky,
   damage: Damage,
 ) -> List<LinkState> {
+  proved require reports.size == network.links.size
   claim are_faded(result, network, sky, damage)
+  claim every id, state in result { reports[id].follows((old reports)[id], state) }
 
   var links = List<LinkState>()
   for id, link in network.links {
     invariant links.size == id
       and every done, state in links { is_link_state(state, network, done, sky, damage) }
+    invariant every done, state in links { reports[done].follows((old reports)[done], state) }
+    invariant every later in id..reports.size { identical(reports[later], (old reports)[later]) }
 
     rain = sky.rain_along(network.towers[link.from].place, network.towers[link.to].place)
     fade_db = link.radio.fade_db(rain)
@@ -182,6 +188,26 @@ fn fade_links(
   links
 }
 
+fn serve_villages(edit ledgers: [Ledger], villages: [Village], mesh: Mesh, now: Conditions) {
+  proved require ledgers.size == villages.size
+  claim every id, village in villages {
+    has_entered(ledgers[id], (old ledgers)[id], village, mesh, now)
+  }
+
+  services = mesh.route(now)
+  for id, village in villages {
+    invariant every done in 0..id {
+      has_entered(ledgers[done], (old ledgers)[done], villages[done], mesh, now)
+    }
+
+    invariant every later in id..ledgers.size { ledgers[later] == (old ledgers)[later] }
+
+    entry = entry_for(village, services[village.tower])
+    prove is_right_entry(entry, village, mesh, now)
+    ledgers[id].record(entry)
+  }
+}
+
 fn entry_for(village: Village, service: Service) -> Entry {
   match service {
     :served(speed) => if speed < village.needs_mbps { :slow } else { :good }
@@ -191,10 +217,7 @@ fn entry_for(village: Village, service: Service) -> Entry {
 }
 
 pub fn Simulation.report(self) -> Report {
-  claim result.villages.size == @ledgers.size
-  claim every id, village in result.villages {
-    village.counts_once(@minute) and village.outages == @ledgers[id].so_far.outages
-  }
+  claim @history.is_told_by(result, @network)
 
   Report {
     villages: @ledgers.map(ledger => ledger.report()),

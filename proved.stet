@@ -1,0 +1,190 @@
+// Harms that never happen in any season. simulate_season claims that its report tells a history
+// that keeps the rules of each minute, and these say what follows for every such history. They're
+// worded apart from those rules, so that a slip in a rule would show here.
+
+import ./src/history { History, harvest_at }
+import ./src/plan { Network, Season }
+import ./src/power { Solar }
+import ./src/trails { Crossing }
+
+spec fn runs(history: History, tower: Int, minute: Int) -> Bool {
+  history.minutes.get(minute) is some(during)
+    and during.conditions.towers.get(tower) is some(:powered)
+}
+
+spec fn joules_at(history: History, tower: Int, minute: Int) -> Int {
+  if history.state_at(minute).supplies.get(tower) is some(supply) { supply.joules } else { 0 }
+}
+
+spec fn is_solar(network: Network, tower: Int, solar: Solar) -> Bool {
+  network.towers.get(tower) is some(it_is) and it_is.power == :solar(solar)
+}
+
+// Gives the rules of one minute.
+proof fn recall(history: History, network: Network, season: Season, minute: Int) {
+  require history.is_of(network, season), 0 <= minute < history.minutes.size
+  claim history.minutes[minute].follows(history.state_at(minute), network, season, u32(minute))
+}
+
+// Nothing that the planner gave is changed along the way.
+proof fn plan_is_kept(history: History, network: Network, season: Season, minute: Int) {
+  require history.is_of(network, season), 0 <= minute <= history.minutes.size
+
+  spec state = history.state_at(minute)
+  claim state.repairs.breakdowns == season.breakdowns and state.repairs.minute == minute
+  claim every id, tower in network.towers {
+    state.supplies.get(id) is some(supply)
+      and supply.power == tower.power
+      and state.trails.get(id) is some(trail)
+      and trail.walk_minutes == tower.trail.walk_minutes
+  }
+
+  if minute > 0 {
+    plan_is_kept(history, network, season, minute - 1)
+    recall(history, network, season, minute - 1)
+  }
+}
+
+// **Recovery.**
+pub proof fn no_tower_restarts_early(
+  history: History,
+  network: Network,
+  season: Season,
+  tower: Int,
+  solar: Solar,
+  minute: Int,
+) {
+  require history.is_of(network, season), is_solar(network, tower, solar)
+  require minute > 0, not runs(history, tower, minute - 1), runs(history, tower, minute)
+  claim joules_at(history, tower, minute) >= solar.battery.recovery_wh * 3600
+
+  plan_is_kept(history, network, season, minute)
+  recall(history, network, season, minute - 1)
+  recall(history, network, season, minute)
+}
+
+spec fn joules_made(network: Network, season: Season, tower: Int, minutes: Int) -> Int {
+  if not 0 < minutes <= season.minutes or not 0 <= tower < network.towers.size { return 0 }
+  joules_made(network, season, tower, minutes - 1)
+    + harvest_at(network.towers[tower], season.sky_at(u32(minutes - 1)))
+}
+
+// **No free energy.** At no time has a tower used more than its first charge and its panels gave
+// it.
+pub proof fn no_tower_outspends_the_sun(
+  history: History,
+  network: Network,
+  season: Season,
+  tower: Int,
+  solar: Solar,
+  minutes: Int,
+) {
+  require history.is_of(network, season), is_solar(network, tower, solar)
+  require 0 <= minutes <= history.minutes.size
+
+  spec used = range_list(0, minutes)
+    .sum(minute => if runs(history, tower, minute) { solar.load_watts * 60 } else { 0 })
+  spec left = joules_at(history, tower, minutes)
+  claim used + left
+    <= solar.battery.initial_wh * 3600 + joules_made(network, season, tower, minutes)
+  claim 0 <= left <= solar.battery.capacity_wh * 3600
+
+  plan_is_kept(history, network, season, minutes)
+  if minutes > 0 {
+    no_tower_outspends_the_sun(history, network, season, tower, solar, minutes - 1)
+    recall(history, network, season, minutes - 1)
+  }
+}
+
+proof fn trail_stays_closed(
+  history: History,
+  network: Network,
+  season: Season,
+  tower: Int,
+  crossing: Crossing,
+  flooded_at: u32,
+  minute: Int,
+) {
+  require history.is_of(network, season), flooded_at <= minute < history.minutes.size
+  require 0 <= tower < network.towers.size, network.towers[tower].trail.crossings.has(crossing)
+  require crossing.is_flooded(season.sky_at(flooded_at))
+  claim history.minutes[minute].end.trails.get(tower) is some(trail)
+    and trail.opens_at > flooded_at + crossing.drain_minutes
+
+  recall(history, network, season, minute)
+  if minute > flooded_at {
+    trail_stays_closed(history, network, season, tower, crossing, flooded_at, minute - 1)
+  }
+}
+
+// **Safe trails.** From heavy rain on any crossing until it has drained, nobody moves on its trail.
+pub proof fn nobody_walks_through_a_flood(
+  history: History,
+  network: Network,
+  season: Season,
+  tower: Int,
+  crossing: Crossing,
+  flooded_at: u32,
+  minute: Int,
+) {
+  require history.is_of(network, season), minute < history.minutes.size
+  require 0 <= tower < network.towers.size, network.towers[tower].trail.crossings.has(crossing)
+  require crossing.is_flooded(season.sky_at(flooded_at))
+  require flooded_at <= minute <= flooded_at + crossing.drain_minutes
+  claim history.state_at(minute + 1).repairs.technician.distance_toward(tower)
+    == history.state_at(minute).repairs.technician.distance_toward(tower)
+
+  trail_stays_closed(history, network, season, tower, crossing, flooded_at, minute)
+  recall(history, network, season, minute)
+}
+
+// Says that the technician was at a breakdown's tower, in daylight, some time after it happened.
+spec fn attends(history: History, network: Network, season: Season, id: Int, minute: Int) -> Bool {
+  breakdown = season.breakdowns.get(id) else return false
+  tower = network.towers.get(breakdown.tower) else return false
+  walked = history.state_at(minute).repairs.technician.distance_toward(breakdown.tower)
+  minute >= breakdown.minute
+    and season.daylight.sunrise <= minute % 1440 < season.daylight.sunset
+    and walked == tower.trail.walk_minutes
+}
+
+proof fn work_is_earned(history: History, network: Network, season: Season, id: Int, minutes: Int) {
+  require history.is_of(network, season), 0 <= id < season.breakdowns.size
+  require 0 <= minutes <= history.minutes.size
+
+  spec repairs = history.state_at(minutes).repairs
+  spec needed = season.breakdowns[id].work_minutes
+  claim repairs.work_left.get(id) is some(left)
+    and needed - left
+      <= range_list(0, minutes).count(minute => attends(history, network, season, id, minute))
+  claim repairs.reports.get(id) is some(report)
+    and if report.repaired_at is some(end) {
+      0 <= end <= minutes
+        and needed
+          <= range_list(0, end).count(minute => attends(history, network, season, id, minute))
+    } else {
+      true
+    }
+
+  plan_is_kept(history, network, season, minutes)
+  if minutes > 0 {
+    plan_is_kept(history, network, season, minutes - 1)
+    work_is_earned(history, network, season, id, minutes - 1)
+    recall(history, network, season, minutes - 1)
+  }
+}
+
+// **Safe trails.** Nothing is reported as repaired until the technician has spent its work at its
+// tower.
+pub proof fn nothing_mends_itself(history: History, network: Network, season: Season, id: Int) {
+  require history.is_of(network, season), 0 <= id < season.breakdowns.size
+
+  spec reports = history.state_at(history.minutes.size).repairs.reports
+  claim if reports.get(id) is some(report) and report.repaired_at is some(end) {
+    end >= 0
+      and range_list(0, end).count(minute => attends(history, network, season, id, minute))
+        >= season.breakdowns[id].work_minutes
+  }
+
+  work_is_earned(history, network, season, id, history.minutes.size)
+}

@@ -17,6 +17,9 @@ export fn simulate_season(network: Network, season: Season) -> Report fails BadP
     }
   }
 
+  // A plan is refused only for a fault that it has.
+  claim if fails BadPlan(fault) { fault.is_true_of(network, season) }
+
   // **Counted once.**
   claim if succeeds {
     result.villages.size == network.villages.size

@@ -3,7 +3,7 @@
 // worded apart from those rules, so that a slip in a rule would show here.
 
 import ./src/history { History, harvest_at }
-import ./src/plan { Network, Season }
+import ./src/plan { Network, Season, Tower }
 import ./src/power { Solar }
 import ./src/trails { Crossing }
 
@@ -187,4 +187,13 @@ pub proof fn nothing_mends_itself(history: History, network: Network, season: Se
   }
 
   work_is_earned(history, network, season, id, history.minutes.size)
+}
+
+// **No free energy.** Panels make nothing at night, and never more than their rating.
+pub proof fn panels_need_the_sun(tower: Tower, solar: Solar, season: Season, minute: u32) {
+  require tower.power == :solar(solar)
+
+  spec made = harvest_at(tower, season.sky_at(minute))
+  claim 0 <= made <= solar.panel_watts * 60
+  claim season.daylight.sunrise <= minute % 1440 < season.daylight.sunset or made == 0
 }

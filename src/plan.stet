@@ -65,6 +65,41 @@ pub BadPlan is Shown {
   }
 }
 
+// Says that a plan really has this fault.
+pub spec fn BadPlan.is_true_of(self, network: Network, season: Season) -> Bool {
+  match self {
+    :breakdown_at_unknown_tower(id) =>
+      season.breakdowns.get(id) is some(breakdown) and breakdown.tower >= network.towers.size
+    :breakdown_of_unknown_radio(id) => season.breakdowns.get(id) is some(breakdown)
+      and breakdown.part is :radio(link)
+      and not network.ends_at(link, breakdown.tower)
+    :unknown_gateway
+      | :link_to_unknown_tower(_)
+      | :link_to_itself(_)
+      | :village_at_unknown_tower(_)
+      | :isolated_village(_) => network.has_fault(self)
+  }
+}
+
+spec fn Network.has_fault(self, fault: BadPlan) -> Bool {
+  match fault {
+    :unknown_gateway => @gateway >= @towers.size
+    :link_to_unknown_tower(id) =>
+      @links.get(id) is some(link) and max(link.from, link.to) >= @towers.size
+    :link_to_itself(id) => @links.get(id) is some(link) and link.from == link.to
+    :village_at_unknown_tower(id) =>
+      @villages.get(id) is some(village) and village.tower >= @towers.size
+    :isolated_village(id) => @villages.get(id) is some(village) and any mesh: Mesh {
+      @has_shape(mesh) and not mesh.has_chain(@at_best(), village.tower)
+    }
+    :breakdown_at_unknown_tower(_) | :breakdown_of_unknown_radio(_) => false
+  }
+}
+
+spec fn Network.ends_at(self, link: Int, tower: Int) -> Bool {
+  @links.get(link) is some(ends) and (ends.from == tower or ends.to == tower)
+}
+
 // Says that `mesh` has this network's towers, links, gateway and uplink.
 pub spec fn Network.has_shape(self, mesh: Mesh) -> Bool {
   mesh.gateway == @gateway
@@ -76,9 +111,21 @@ pub spec fn Network.has_shape(self, mesh: Mesh) -> Bool {
     })
 }
 
+// Returns the conditions when everything works.
+fn Network.at_best(self) -> Conditions {
+  claim result.towers.size == @towers.size and result.towers.all(state => state is :powered)
+  claim result.links.size == @links.size and result.links.all(state => state is :working(_))
+
+  Conditions {
+    towers: List.filled(@towers.size, TowerState.powered),
+    links: List.filled(@links.size, LinkState.working(@uplink_mbps)),
+  }
+}
+
 // Checks the network, and returns its shape.
 pub fn Network.mesh(self) -> Mesh fails BadPlan {
   claim if succeeds { @has_shape(result) }
+  claim if fails BadPlan(fault) { @has_fault(fault) }
 
   tower_count = @towers.size
   if @gateway >= tower_count { fail :unknown_gateway }
@@ -89,11 +136,7 @@ pub fn Network.mesh(self) -> Mesh fails BadPlan {
 
   ends = @links.map(link => Ends { from: link.from, to: link.to })
   mesh = Mesh(tower_count, ends, @gateway, @uplink_mbps)
-  at_best = mesh.route(Conditions {
-    towers: List.filled(tower_count, TowerState.powered),
-    links: List.filled(@links.size, LinkState.working(@uplink_mbps)),
-  })
-
+  at_best = mesh.route(@at_best())
   for id, village in @villages {
     if village.tower >= tower_count { fail :village_at_unknown_tower(id) }
 
@@ -104,7 +147,10 @@ pub fn Network.mesh(self) -> Mesh fails BadPlan {
   mesh
 }
 
-pub fn Season.check_against(self, mesh: Mesh) fails BadPlan {
+pub fn Season.check_against(self, mesh: Mesh, network: ProofOnly<Network>) fails BadPlan {
+  proved require network.has_shape(mesh)
+  claim if fails BadPlan(fault) { fault.is_true_of(network, self) }
+
   for id, breakdown in @breakdowns {
     links = mesh.links_at.get(breakdown.tower) else fail :breakdown_at_unknown_tower(id)
     if breakdown.part is :radio(link) and not links.has(link) {

@@ -62,12 +62,13 @@ pub type Simulation {
   claim every id, report in @link_reports { tells_link(report, id, @history.minutes) }
 
 pub fn Simulation.new(network: Network, season: Season) -> Simulation fails BadPlan {
+  claim if fails BadPlan(fault) { fault.is_true_of(network, season) }
   claim if succeeds {
     result.minute == 0 and identical(result.network, network) and result.season == season
   }
 
   mesh = network.mesh()
-  season.check_against(mesh)
+  season.check_against(mesh, proof_only(network))
   repairs = Repairs(season.breakdowns)
   trails = network.towers.map(tower => Access { walk_minutes: tower.trail.walk_minutes })
   supplies = network.towers.map(tower => Supply(tower.power))

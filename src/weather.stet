@@ -102,6 +102,8 @@ pub fn Sky.rain_at(self, place: Point) -> Int {
 
 // Returns the share of its rated power that a panel makes, from 0 to 1.
 pub fn Sky.sunlight_at(self, place: Point) -> F64 {
+  claim if @sun == 0.0 { result == 0.0 }
+
   var light = @sun
   for cell in @cells {
     if cell.is_near(place, cell.storm.cloud_radius_m) {

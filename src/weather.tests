@@ -17,6 +17,17 @@ test "a storm rains on a place only while it drifts over it" {
     == if 140 < minute < 160 { 30 } else { 0 }
 }
 
+test "a storm drifts in any direction, from wherever it starts" {
+  (east, north) = (i32(each(-4000, 0, 4000)), i32(each(-8000, 0, 8000)))
+  storm = Storm {
+    ..storm_over(point(700, -300), 1, 30),
+    duration: 100,
+    to: point(700 + east, north - 300),
+  }
+
+  expect Sky([storm], six_to_six, 25).rain_at(point(700 + east / 4, north / 4 - 300)) == 30
+}
+
 test "a storm lasts exactly its duration" {
   var forecast =
     Forecast([Storm { ..storm_over(point(0), 1, 9), start: 1, duration: 2 }], six_to_six)
@@ -30,6 +41,22 @@ test "the sun follows half a sine wave each day" {
   expect six_to_six.sun(day + noon) > 0.999
 }
 
+test "a day of any length is brightest in its middle, and has 2/π of full sun in all" {
+  (sunrise, sunset) = each((0, 1440), (300, 1140), (600, 700))
+  daylight = Daylight { sunrise: u32(sunrise), sunset: u32(sunset) }
+  expect daylight.sun((sunrise + sunset) / 2) > 0.999
+
+  var total = 0.0
+  for minute in 0..1440 { total += daylight.sun(minute) }
+  expect (total - F64(sunset - sunrise) * 2.0 / pi).abs() < 0.01
+}
+
+test "rain that falls beyond its cloud gives no shade" {
+  sky = noon_sky([Storm { ..storm_over(point(0), 5000, 30), cloud_radius_m: 1000 }])
+  expect sky.rain_at(point(2000)) == 30
+  expect sky.sunlight_at(point(2000)) == noon_sky([]).sunlight_at(point(2000))
+}
+
 test "each cloud blocks its share of the light, even beyond its rain" {
   storm = Storm { ..storm_over(point(0), 1000, 30), cloud_radius_m: 5000, shade_percent: 75 }
   sky = noon_sky([storm, storm])
@@ -39,11 +66,20 @@ test "each cloud blocks its share of the light, even beyond its rain" {
 
 test "a path is wet only where it cuts through a cell" {
   (from, to) = (point(0), point(10_000))
-  expect stretches([storm_over(point(5000, 300), 500, 20)], from, to) == [(800.0, 20)]
+  expect stretches([storm_over(point(5000, each(300, -300)), 500, 20)], from, to) == [(800.0, 20)]
   expect stretches([storm_over(point(-200), 500, 20)], from, to) == [(300.0, 20)]
   expect stretches([storm_over(point(0), 99_000, 20)], from, to) == [(10_000.0, 20)]
-  expect stretches([storm_over(each(point(5000, 500), point(10_500)), 500, 20)], from, to)
-    .is_empty()
+  expect stretches(
+    [
+      storm_over(
+        each(point(5000, 500), point(5000, -900), point(5000, 900), point(10_500)),
+        500,
+        20,
+      ),
+    ],
+    from,
+    to,
+  ).is_empty()
   expect stretches([storm_over(from, 500, 20)], from, from).is_empty()
 }
 

@@ -17,8 +17,11 @@ export fn simulate_season(network: Network, season: Season) -> Report fails BadP
     }
   }
 
-  // A plan is refused only for a fault that it has.
+  // A plan is refused exactly when it has a fault, and the refusal names one.
   claim if fails BadPlan(fault) { fault.is_true_of(network, season) }
+  claim if succeeds {
+    every fault: BadPlan { not fault.is_true_of(network, season) }
+  }
 
   // **Counted once.**
   claim if succeeds {

@@ -3,7 +3,9 @@
 import ./power { Power }
 import ./radio { Radio }
 import ./repairs { Breakdown }
-import ./routing { Conditions, Ends, LinkId, LinkState, Mbps, Mesh, TowerId, TowerState }
+import ./routing {
+  Conditions, Ends, LinkId, LinkState, Mbps, Mesh, TowerId, TowerState, same_shape_has_same_chains,
+}
 import ./trails { Trail }
 import ./weather { Daylight, Minutes, Point, Sky, Storm, earliest_first }
 
@@ -125,6 +127,10 @@ fn Network.at_best(self) -> Conditions {
 // Checks the network, and returns its shape.
 pub fn Network.mesh(self) -> Mesh fails BadPlan {
   claim if succeeds { @has_shape(result) }
+  claim if succeeds {
+    every fault: BadPlan { not @has_fault(fault) }
+  }
+
   claim if fails BadPlan(fault) { @has_fault(fault) }
 
   tower_count = @towers.size
@@ -144,12 +150,23 @@ pub fn Network.mesh(self) -> Mesh fails BadPlan {
     if at_best[village.tower] is :isolated { fail :isolated_village(id) }
   }
 
+  prove every village in @villages {
+    every other: Mesh {
+      if @has_shape(other) { other.has_chain(@at_best(), village.tower) }
+    }
+  } by {
+    same_shape_has_same_chains(mesh, other, @at_best(), village.tower)
+  }
+
   mesh
 }
 
 pub fn Season.check_against(self, mesh: Mesh, network: ProofOnly<Network>) fails BadPlan {
   proved require network.has_shape(mesh)
   claim if fails BadPlan(fault) { fault.is_true_of(network, self) }
+  claim if succeeds {
+    every fault: BadPlan { fault.is_true_of(network, self) == network.has_fault(fault) }
+  }
 
   for id, breakdown in @breakdowns {
     links = mesh.links_at.get(breakdown.tower) else fail :breakdown_at_unknown_tower(id)

@@ -110,3 +110,14 @@ proof fn search_is_exact(mesh: Mesh, now: Conditions, best: [Service], tower: In
     chain_is_served(mesh, now, best, chain.towers, tower, mbps)
   }
 }
+
+pub proof fn same_shape_has_same_chains(a: Mesh, b: Mesh, now: Conditions, tower: Int) {
+  spec is_same = a.gateway == b.gateway and a.uplink == b.uplink and a.links == b.links
+  claim if is_same and a.has_chain(now, tower) { b.has_chain(now, tower) }
+
+  prove every chain: Chain {
+    if is_same and a.is_chain(now, chain.towers, tower, 0) { b.has_chain(now, tower) }
+  } by {
+    chain_exists(b, now, chain, tower, 0)
+  }
+}

@@ -64,6 +64,10 @@ pub type Simulation {
 pub fn Simulation.new(network: Network, season: Season) -> Simulation fails BadPlan {
   claim if fails BadPlan(fault) { fault.is_true_of(network, season) }
   claim if succeeds {
+    every fault: BadPlan { not fault.is_true_of(network, season) }
+  }
+
+  claim if succeeds {
     result.minute == 0 and identical(result.network, network) and result.season == season
   }
 

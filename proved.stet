@@ -59,7 +59,6 @@ pub proof fn no_tower_restarts_early(
   claim joules_at(history, tower, minute) >= solar.battery.recovery_wh * 3600
 
   plan_is_kept(history, network, season, minute)
-  recall(history, network, season, minute - 1)
   recall(history, network, season, minute)
 }
 

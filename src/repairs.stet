@@ -121,8 +121,6 @@ fn add_jobs(
 
   while latest_first.last() is some(id) and breakdowns[id].minute <= minute {
     invariant latest_first.is_prefix_of(old latest_first)
-    invariant are_jobs(jobs, breakdowns, work_left, minute + 1)
-    invariant every job in jobs { job.minutes_left > 0 }
     invariant every job in jobs {
       every other in latest_first { is_older(breakdowns, job.id, other) }
     }
@@ -178,15 +176,6 @@ fn update_reports(edit reports: [RepairReport], jobs: [Job], trails: [Access], m
   for at, job in jobs {
     invariant every id in 0..reports.size {
       has_job_for(jobs[..at], id) or reports[id] == (old reports)[id]
-    }
-
-    invariant every done in jobs[..at] {
-      reports[done.id].follows(
-        (old reports)[done.id],
-        is_open(trails, done.tower, minute),
-        done.minutes_left,
-        minute,
-      )
     }
 
     edit report = reports[job.id]

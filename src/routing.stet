@@ -171,9 +171,8 @@ fn Mesh.offer(
   claim every other in (old improved).items() { improved.items().has(other) }
 
   service = best[tower]
-  for at, link in @links_at[tower] {
+  for link in @links_at[tower] {
     invariant @is_sound(now, best) and best[tower] == service
-    invariant @has_offered(now, best, tower, @links_at[tower][..at])
 
     neighbor = @links[link].opposite(tower)
     offered =

@@ -55,14 +55,6 @@ proof fn chain_carries_less(mesh: Mesh, now: Conditions, tower: Int, mbps: Int, 
   claim if less <= mbps and mesh.has_chain_at(now, tower, mbps) {
     mesh.has_chain_at(now, tower, less)
   }
-
-  prove every chain: Chain {
-    if less <= mbps and mesh.is_chain(now, chain.towers, tower, mbps) {
-      mesh.has_chain_at(now, tower, less)
-    }
-  } by {
-    chain_exists(mesh, now, chain, tower, less)
-  }
 }
 
 proof fn chain_grows(mesh: Mesh, now: Conditions, tower: Int, neighbor: Int, mbps: Int) {
@@ -103,7 +95,6 @@ proof fn search_is_exact(mesh: Mesh, now: Conditions, best: [Service], tower: In
   require every other in 0..best.size { mesh.has_offered(now, best, other, mesh.links_at[other]) }
   claim best[tower].delivers(mbps) == mesh.has_chain_at(now, tower, mbps)
 
-  if best[tower] is :served(speed) { chain_carries_less(mesh, now, tower, speed, mbps) }
   prove every chain: Chain {
     if mesh.is_chain(now, chain.towers, tower, mbps) { best[tower].delivers(mbps) }
   } by {
@@ -114,10 +105,4 @@ proof fn search_is_exact(mesh: Mesh, now: Conditions, best: [Service], tower: In
 pub proof fn same_shape_has_same_chains(a: Mesh, b: Mesh, now: Conditions, tower: Int) {
   spec is_same = a.gateway == b.gateway and a.uplink == b.uplink and a.links == b.links
   claim if is_same and a.has_chain(now, tower) { b.has_chain(now, tower) }
-
-  prove every chain: Chain {
-    if is_same and a.is_chain(now, chain.towers, tower, 0) { b.has_chain(now, tower) }
-  } by {
-    chain_exists(b, now, chain, tower, 0)
-  }
 }

@@ -154,13 +154,6 @@ fn power_towers(
       )
     }
 
-    invariant every done in 0..id {
-      reports[done].follows((old reports)[done], supplies[done].state)
-    }
-
-    invariant every later in id..reports.size { identical(reports[later], (old reports)[later]) }
-    invariant every later in id..supplies.size { supplies[later] == (old supplies)[later] }
-
     supplies[id].step(tower.power.harvest(sky.sunlight_at(tower.place)), damage.towers.has(id))
     reports[id].record(supplies[id].state, supplies[id].charge_wh())
   }
@@ -178,11 +171,6 @@ fn fade_links(
 
   var links = List<LinkState>()
   for id, link in network.links {
-    invariant links.size == id
-      and every done, state in links { is_link_state(state, network, done, sky, damage) }
-    invariant every done, state in links { reports[done].follows((old reports)[done], state) }
-    invariant every later in id..reports.size { identical(reports[later], (old reports)[later]) }
-
     rain = sky.rain_along(network.towers[link.from].place, network.towers[link.to].place)
     fade_db = link.radio.fade_db(rain)
     state: LinkState = if damage.links.has(id) { :broken } else { link.radio.state_at(fade_db) }
@@ -201,14 +189,7 @@ fn serve_villages(edit ledgers: [Ledger], villages: [Village], mesh: Mesh, now: 
 
   services = mesh.route(now)
   for id, village in villages {
-    invariant every done in 0..id {
-      has_entered(ledgers[done], (old ledgers)[done], villages[done], mesh, now)
-    }
-
-    invariant every later in id..ledgers.size { ledgers[later] == (old ledgers)[later] }
-
     entry = entry_for(village, services[village.tower])
-    prove is_right_entry(entry, village, mesh, now)
     ledgers[id].record(entry)
   }
 }

@@ -17,10 +17,10 @@ spec fn joules_at(history: History, tower: Int, minute: Int) -> Int {
 }
 
 spec fn is_solar(network: Network, tower: Int, solar: Solar) -> Bool {
-  network.towers.get(tower) is some(it_is) and it_is.power == :solar(solar)
+  network.towers.get(tower) is some(relay) and relay.power == :solar(solar)
 }
 
-// Gives the rules of one minute.
+// Points the prover at the rules of one minute.
 proof fn recall(history: History, network: Network, season: Season, minute: Int) {
   require history.is_of(network, season), 0 <= minute < history.minutes.size
   claim history.minutes[minute].follows(history.state_at(minute), network, season, u32(minute))
@@ -141,10 +141,13 @@ pub proof fn nobody_walks_through_a_flood(
 spec fn attends(history: History, network: Network, season: Season, id: Int, minute: Int) -> Bool {
   breakdown = season.breakdowns.get(id) else return false
   tower = network.towers.get(breakdown.tower) else return false
-  walked = history.state_at(minute).repairs.technician.distance_toward(breakdown.tower)
+  technician = history.state_at(minute).repairs.technician
   minute >= breakdown.minute
     and season.daylight.sunrise <= minute % 1440 < season.daylight.sunset
-    and walked == tower.trail.walk_minutes
+    and technician.distance_toward(breakdown.tower) == tower.trail.walk_minutes
+    and (every other in 0..network.towers.size {
+      other == breakdown.tower or technician.distance_toward(other) == 0
+    })
 }
 
 proof fn work_is_earned(history: History, network: Network, season: Season, id: Int, minutes: Int) {

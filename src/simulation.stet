@@ -5,13 +5,13 @@ part simulation_proof
 import ./equipment { LinkReport, TowerReport }
 import ./history {
   History, Minute, State, are_faded, are_powered, are_soaked, harvest_at, is_link_state, is_slow,
-  tells_link, tells_tower, tells_village, tells_minute,
+  tells_link, tells_tower, tells_village,
 }
-import ./ledger { Entry, Ledger, VillageReport, blames }
+import ./ledger { Entry, Ledger, VillageReport }
 import ./plan { BadPlan, Network, Season, Village }
 import ./power { Supply }
 import ./repairs { Damage, RepairReport, Repairs }
-import ./routing { Cause, Conditions, LinkState, Mesh, Service }
+import ./routing { Conditions, LinkState, Mesh, Service }
 import ./trails { Access }
 import ./weather { Forecast, Minutes, Sky, earliest_first }
 

@@ -84,30 +84,58 @@ The model leaves out terrain, the ageing of batteries, and villages competing fo
 
 ## What's proved
 
-These hold for every call that returns a report.
+`simulate_season` is proved to return a report that tells every minute of the season that it was
+given. In each minute, each trail, each battery and the technician take exactly one step, under that
+minute's sky. src/history.stet has the rules of a minute, and proved.stet the harms that they rule
+out. These hold for every call that returns a report.
 
 - **Service.** A village loses a minute exactly when no chain of powered towers and working links
-  reaches the gateway during that minute.
+  reaches the gateway during that minute. A minute is slow exactly when it has a chain, but none
+  that's as fast as it needs, counting the uplink.
 - **Counted once.** It loses just that one minute, however many things are down. Its outages never
-  overlap, and both they and its losses by cause add up to its lost minutes.
-- **Fair blame.** Each lost minute is entered in an outage whose tower or link was down during that
-  minute, in the way that it says.
-- **Recovery.** A solar tower that shut down restarts only at its recovery charge.
-- **No free energy.** Each minute, a battery gains what it's given and pays for the load if its tower
-  runs, and spills only what's over its capacity. No tower runs its battery below the cutoff.
-- **Safe trails.** The technician never moves on a trail that's marked as closed or faster than
-  walking pace, and works on a breakdown only at its tower.
-- For a given fade, a radio picks the fastest mode that can stand it, and is down only if none can.
+  overlap, and cover exactly its lost minutes. Each cause has one loss, with all of that cause's
+  minutes.
+- **Fair blame.** An outage's tower or link was down during each of its minutes, in the way that it
+  says. Which one is blamed, of all that were down, is only tested.
+- **Recovery.** A solar tower starts the season running unless it's below its cutoff. One that shut
+  down restarts only at its recovery charge, and runs whenever it may and can pay.
+- **No free energy.** Each minute, a battery gains what its own panels make in the light at its
+  tower, even if the tower is off or broken, and they make nothing at night. It pays for the load if
+  its tower runs, and spills only what's over its capacity. No tower runs its battery below the
+  cutoff, or ever uses more than its first charge and its panels gave it.
+- **Safe trails.** From heavy rain on any of a trail's crossings until that crossing has drained,
+  the technician doesn't move on that trail, and it's closed for no longer than that. The technician
+  moves at walking pace, and walks and works only in daylight.
+- **Repairs.** Equipment is broken from its breakdown until the technician has done all of its work,
+  at its tower. Trips follow the order in NOTES.md, and the technician is idle only at night, on a
+  closed trail, or with nothing to reach.
+- **Links.** A link that isn't broken runs in the fastest mode that can stand that minute's fade on
+  its own path, and is down only if none can.
+- **The other reports.** Each tower's flat and broken minutes, each link's faded and broken minutes,
+  and each repair's time and closed-trail minutes are those of the same season.
+
+A plan fails with a `BadPlan` only if it has the fault that's named, and no plan with such a fault
+gets a report.
+
+The proofs stop at the weather's formulas. They show that each minute asks about the right storms,
+time and place, and take the rain, sunlight and fade that come back as given. They also assume that
+`Sky.rain_along` returns, as it must have for there to be a report.
 
 ## What's only tested
 
-- Where storms are, and how much rain, fade and solar energy they lead to.
-- Which of several failures is blamed, and a chain's speed. Both are compared with trying every chain
-  of small random networks.
-- How the lost minutes are split among the losses by cause, the slow minutes, and the reports on
-  towers, links and repairs.
-- When trails close and reopen, that the technician does set out and finish, and that equipment is
-  broken from its breakdown until then.
-- Which plans are refused, that a call ends, and the Rust planner.
+- Where a storm is, how much rain, shade and fade it brings, and how strong the sun is by day.
+- Which of several failures is blamed. That's compared with trying every chain of small random
+  networks.
+- A tower's lowest charge, a link's slowed minutes and deepest fade, and `lost_hours`.
+- That the largest loss is listed first, and that an outage isn't split while its cause stays the
+  same.
+- That a call ends without a panic, that impossible numbers from Rust are rejected, and the Rust
+  planner.
 
-Overflow and indexes that aren't proved are checked at run time, and would come back as an error.
+tests/model.tests also compares whole reports, for small random networks and seasons, with a slow
+and plain model. It shares the weather's formulas, which have tests of their own.
+
+## What's checked at run time
+
+Panels never make more than their rating, which is checked on every call. So are the overflows and
+indexes that aren't proved. A check that failed would come back as an error.

@@ -72,6 +72,13 @@ test "a drifting storm drops one link and then the next" {
   ]
 }
 
+test "a shower that a link can just stand doesn't drop it while drifting along its path" {
+  storm = Storm { ..shower(2000, 30, 0, 700), to: point(8000) }
+  report = simulate_season(line(), day([storm]))
+  expect lost(report) == [0, 0, 0]
+  expect report.links[0].slowed_minutes == 700
+}
+
 test "failures that overlap are counted once" {
   season = day([shower(5000, 40, 620, 640), shower(15_000, 40, 610, 700)], [breaks(1, 600)])
   report = simulate_season(line(), season)

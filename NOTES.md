@@ -21,6 +21,8 @@
 
 ## Other rules
 - Links carry traffic both ways, and traffic finds another chain at once.
+- A mode stands a fade of up to 0.001 dB over its margin, so that rounding doesn't drop a link
+  that's exactly at it.
 - If chains tie for the fewest failures, a tower is blamed before a link, and then the lowest id.
 - The map is flat, every day has the same sunrise and sunset, and a clear sky's sun follows half a
   sine wave between them. Overlapping clouds each block their share of the light that's left.

@@ -9,6 +9,12 @@ pub type Coefficient = F64 where it > 0.0 and it.is_finite()
 // One of a radio's modulations: its speed, and the most fade that it can stand on this path.
 pub data Mode { mbps: Mbps, margin_db: Decibels }
 
+// A fade that's exactly at a margin may be computed as a little over it, and mustn't drop the link.
+// This is well above that rounding, and well below what a radio can tell apart.
+const rounding_db = 0.001
+
+fn Mode.can_stand(self, fade_db: F64) -> Bool { fade_db <= @margin_db + rounding_db }
+
 // Rain of R mm an hour fades a signal by k × R^alpha dB for each kilometer. ITU-R P.838 lists both
 // numbers for each frequency and polarization.
 pub data RainLoss { k: Coefficient, alpha: Coefficient }
@@ -30,17 +36,19 @@ pub fn Radio.fade_db(self, rain: [WetStretch]) -> F64 {
 // A link runs in the fastest mode that can stand the fade, and is down if none can.
 pub fn Radio.state_at(self, fade_db: F64) -> LinkState {
   claim match result {
-    :working(speed) => (any mode in @modes { mode.mbps == speed and fade_db <= mode.margin_db })
+    :working(speed) => (any mode in @modes {
+      mode.mbps == speed and fade_db <= mode.margin_db + 0.001
+    })
       and (every mode in @modes {
-        if fade_db <= mode.margin_db { mode.mbps <= speed }
+        if fade_db <= mode.margin_db + 0.001 { mode.mbps <= speed }
       })
-    :faded => every mode in @modes { not fade_db <= mode.margin_db }
+    :faded => every mode in @modes { not fade_db <= mode.margin_db + 0.001 }
     :broken => false
   }
 
   var fastest: u32 = 0
   for mode in @modes {
-    if fade_db <= mode.margin_db { fastest = max(fastest, mode.mbps) }
+    if mode.can_stand(fade_db) { fastest = max(fastest, mode.mbps) }
   }
 
   if fastest == 0 { :faded } else { :working(fastest) }

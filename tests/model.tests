@@ -109,7 +109,7 @@ fn run_tower(tower: Tower, skies: [Sky], is_broken: [Bool]) -> (List<TowerState>
 }
 
 fn fastest(radio: Radio, fade_db: F64) -> LinkState {
-  speeds = radio.modes.filter(mode => mode.margin_db >= fade_db).map(mode => mode.mbps)
+  speeds = radio.modes.filter(mode => mode.margin_db + 0.001 >= fade_db).map(mode => mode.mbps)
   if speeds.max() is some(speed) { :working(speed) } else { :faded }
 }
 

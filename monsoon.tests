@@ -150,6 +150,13 @@ test "a breakdown at dusk lasts until the next morning, or the season's end" {
   expect lost(simulate_season(line(), Season { ..season, minutes: 2880 })) == [810, 810, 810]
 }
 
+test "a long repair uses every minute of daylight, day after day" {
+  // The walk and the work take exactly ten days of twelve hours.
+  season = day([], [Breakdown { ..breaks(1, 0), work_minutes: 10 * 720 - 60 }])
+  expect simulate_season(line(), Season { ..season, minutes: 11 * 1440 }).repairs[0].repaired_at
+    == 9 * 1440 + 1080
+}
+
 test "each tower's and link's own troubles are reported, even where another was blamed" {
   var network = line()
   network.towers[2].power = solar(0)

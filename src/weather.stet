@@ -74,6 +74,8 @@ fn Cell.is_near(self, place: Point, radius_m: u32) -> Bool {
 pub type Sky { pub readonly is_day: Bool, sun: F64, cells: List<Cell> }
 
 pub fn Sky.new(storms: [Storm], daylight: Daylight, minute: Int) -> Sky {
+  claim result.is_day == (daylight.sunrise <= minute % 1440 < daylight.sunset)
+
   Sky {
     is_day: daylight.includes(minute),
     sun: daylight.sun(minute),

@@ -30,21 +30,22 @@ fn openings(trail: Trail, skies: [Sky]) -> List<Bool> {
   is_open
 }
 
-fn repair(towers: [Tower], breakdowns: [Breakdown], skies: [Sky]) -> List<RepairReport> {
+fn repair(towers: [Tower], season: Season, skies: [Sky]) -> List<RepairReport> {
+  Season { breakdowns, daylight, .. } = season
   is_open = towers.map(tower => openings(tower.trail, skies))
   oldest_first =
     List.filled_by(breakdowns.size, id => id).sorted_by(id => (breakdowns[id].minute, id))
   var reports = List.filled(breakdowns.size, RepairReport {})
   var worked = List.filled(breakdowns.size, 0), walked = 0
   var bound_for: Size? = none
-  for minute, sky in skies {
+  for minute in 0..skies.size {
     waiting =
       oldest_first.filter(id => breakdowns[id].minute <= minute and reports[id].repaired_at is none)
     for id in waiting {
       if not is_open[breakdowns[id].tower][minute] { reports[id].closed_trail_minutes += 1 }
     }
 
-    if not sky.is_day { continue }
+    if not daylight.sunrise <= minute % 1440 < daylight.sunset { continue }
     if bound_for is none {
       bound_for = waiting.map(id => breakdowns[id].tower).first_where(at => is_open[at][minute])
     }
@@ -141,7 +142,7 @@ fn village_report(village: Village, services: [Service]) -> VillageReport {
 fn plain_report(network: Network, season: Season) -> Report {
   storms = season.storms.sorted_by(storm => storm.start)
   skies = List.filled_by(season.minutes, minute => Sky(storms, season.daylight, minute))
-  repairs = repair(network.towers, season.breakdowns, skies)
+  repairs = repair(network.towers, season, skies)
 
   var tower_states = List<List<TowerState>>(), towers = List<TowerReport>()
   for id, tower in network.towers {

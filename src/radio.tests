@@ -24,3 +24,11 @@ test "fade follows the power law, and adds up along the path" {
   ]
   expect (radio.fade_db(rain) - 24.0).abs() < 1e-9
 }
+
+test "every wet stretch of a path adds its own fade" (drawn: List<(u16, u8)>) {
+  // Rain of n² mm an hour loses n³/2 dB a kilometer.
+  rain =
+    drawn.map(((meters, n)) => WetStretch { length_m: F64(meters), rain_mm_per_hour: Int(n) * n })
+  exact = F64(drawn.sum(((meters, n)) => Int(n).pow(3) * meters)) / 2000.0
+  expect (radio.fade_db(rain) - exact).abs() <= 1e-12 * exact
+}

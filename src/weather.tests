@@ -28,6 +28,23 @@ test "a storm drifts in any direction, from wherever it starts" {
   expect Sky([storm], six_to_six, 25).rain_at(point(700 + east / 4, north / 4 - 300)) == 30
 }
 
+test "a storm drifts steadily, however late it starts and however long it lasts" (
+  start: u32,
+  length: u16,
+) {
+  quarter_minutes = 1 + u32(length)
+  storm = Storm {
+    ..storm_over(point(0), 1, 30),
+    start,
+    duration: 4 * quarter_minutes,
+    to: point(4000, -8000),
+  }
+
+  quarters = each(0..4)
+  sky = Sky([storm], six_to_six, Int(start) + quarters * quarter_minutes)
+  expect sky.rain_at(point(i32(1000 * quarters), i32(-2000 * quarters))) == 30
+}
+
 test "a storm lasts exactly its duration" {
   var forecast =
     Forecast([Storm { ..storm_over(point(0), 1, 9), start: 1, duration: 2 }], six_to_six)
@@ -64,6 +81,31 @@ test "each cloud blocks its share of the light, even beyond its rain" {
   expect sky.sunlight_at(point(2000)) == sky.sunlight_at(point(5000)) / 16.0
 }
 
+// Its sizes are in tens of meters.
+data DrawnCell { east: i8, north: i8, rain_radius: u8, rain: u8, cloud_radius: u8, shade: Percent }
+
+fn DrawnCell.storm(self) -> Storm {
+  Storm {
+    ..storm_over(point(i32(@east) * 10, i32(@north) * 10), u32(@rain_radius) * 10, @rain),
+    cloud_radius_m: u32(@cloud_radius) * 10,
+    shade_percent: @shade,
+  }
+}
+
+test "a place gets the rain and the shade of every cell that's over it" (cells: List<DrawnCell>) {
+  place = point(70, -30)
+  var rain = 0, light = noon_sky([]).sunlight_at(place)
+  for cell in cells {
+    distance_squared = (Int(cell.east) - 7).pow(2) + (Int(cell.north) + 3).pow(2)
+    if distance_squared < Int(cell.rain_radius).pow(2) { rain += cell.rain }
+    if distance_squared < Int(cell.cloud_radius).pow(2) { light -= light * F64(cell.shade) / 100.0 }
+  }
+
+  sky = noon_sky(cells.map(cell => cell.storm()))
+  expect sky.rain_at(place) == rain
+  expect (sky.sunlight_at(place) - light).abs() < 1e-12
+}
+
 test "a path is wet only where it cuts through a cell" {
   (from, to) = (point(0), point(10_000))
   expect stretches([storm_over(point(5000, each(300, -300)), 500, 20)], from, to) == [(800.0, 20)]
@@ -89,16 +131,8 @@ test "rain adds up where cells overlap" {
     == [(1500.0, 10), (1000.0, 80), (1500.0, 10)]
 }
 
-test "the rain along a path agrees with a gauge at every 5 m" (cells: [(i8, i8, u8, u8); 3]) {
-  sky = noon_sky(
-    cells.map(
-      ((east, north, radius, rain)) => storm_over(
-        point(i32(east) * 10, i32(north) * 10),
-        u32(radius) * 10,
-        rain,
-      )
-    )
-  )
+test "the rain along a path agrees with a gauge at every 5 m" (cells: List<DrawnCell>) {
+  sky = noon_sky(cells.map(cell => cell.storm()))
   var gauged = 0, exact = 0.0
   for step in -200..200 {
     gauged += 5 * sky.rain_at(point(i32(3 * step), i32(-4 * step)))
@@ -109,7 +143,7 @@ test "the rain along a path agrees with a gauge at every 5 m" (cells: [(i8, i8, 
   }
 
   // The gauges can be off by one gap for each cell.
-  expect (exact - F64(gauged)).abs() <= 5.001 * F64(cells.sum(cell => Int(cell.3)))
+  expect (exact - F64(gauged)).abs() <= 5.001 * F64(cells.sum(cell => Int(cell.rain)))
 }
 
 test "a forecast finds the storms under way, in whatever order they're listed" (

@@ -96,7 +96,8 @@ out. These hold for every call that returns a report.
   overlap, and cover exactly its lost minutes. Each cause has one loss, with all of that cause's
   minutes.
 - **Fair blame.** An outage's tower or link was down during each of its minutes, in the way that it
-  says. Which one is blamed, of all that were down, is only tested.
+  says. It's the failure nearest the gateway, on one of the village's own chains, and no other chain
+  had fewer failures. Choosing between chains that tie is only tested.
 - **Recovery.** A solar tower starts the season running unless it's below its cutoff. One that shut
   down restarts only at its recovery charge, and runs whenever it may and can pay.
 - **No free energy.** Each minute, a battery gains what its own panels make in the light at its
@@ -124,8 +125,8 @@ time and place, and take the rain, sunlight and fade that come back as given. Th
 ## What's only tested
 
 - Where a storm is, how much rain, shade and fade it brings, and how strong the sun is by day.
-- Which of several failures is blamed. That's compared with trying every chain of small random
-  networks.
+- Which chain is blamed when several have equally few failures. That's compared with trying every
+  chain of small random networks.
 - A tower's lowest charge, a link's slowed minutes and deepest fade, and `lost_hours`.
 - That the largest loss is listed first, and that an outage isn't split while its cause stays the
   same.

@@ -147,7 +147,7 @@ pub spec fn is_slow(village: Village, mesh: Mesh, now: Conditions) -> Bool {
 }
 
 // **Fair blame.** A minute is in an outage exactly when there's no chain, and its cause was down
-// then.
+// then, on the village's own way to the gateway.
 pub spec fn tells_minute(
   outages: [Outage],
   at: Int,
@@ -157,7 +157,9 @@ pub spec fn tells_minute(
 ) -> Bool {
   (any cause: Cause { blames(outages, at, cause) }) == (not mesh.has_chain(now, village.tower))
     and (every cause: Cause {
-      if blames(outages, at, cause) { now.shows(cause) }
+      if blames(outages, at, cause) {
+        now.shows(cause) and mesh.is_responsible(now, village.tower, cause)
+      }
     })
 }
 

@@ -1,6 +1,6 @@
 // Finds the best chain from the gateway to each tower, and what to blame if that chain is down.
 
-part routing_proof
+part routing_blame, routing_proof
 
 // A position in the network's list of towers.
 pub type TowerId = Size
@@ -123,11 +123,12 @@ pub fn Mesh.route(self, now: Conditions) -> List<Service> {
   }
 
   // **Fair blame.**
-  claim every service in result {
-    if service is :cut_off(_, cause) { now.shows(cause) }
+  claim every tower, service in result {
+    if service is :cut_off(_, cause) { now.shows(cause) and @is_responsible(now, tower, cause) }
   }
 
   proof chain_exists(self, now, Chain { towers: [@gateway] }, @gateway, @uplink)
+  proof way_exists(self, now, Way { links: [] }, @gateway)
   var best = List.filled(@links_at.size, Service.isolated)
   best[@gateway] = Service.served(@uplink).through_tower(@gateway, now.towers[@gateway])
 
@@ -140,6 +141,10 @@ pub fn Mesh.route(self, now: Conditions) -> List<Service> {
       improved.items().has(other) or @has_offered(now, best, other, @links_at[other])
     }
 
+    invariant @are_found(now, best) and every other in 0..best.size {
+      improved.items().has(other) or @has_shared(now, best, other, @links_at[other])
+    }
+
     @offer(now, tower, edit best, edit improved)
   }
 
@@ -149,6 +154,12 @@ pub fn Mesh.route(self, now: Conditions) -> List<Service> {
     }
   } by {
     search_is_exact(self, now, best, tower, mbps)
+  }
+
+  prove every tower in 0..best.size {
+    if best[tower] is :cut_off(_, cause) { @is_responsible(now, tower, cause) }
+  } by {
+    blame_is_right(self, now, best, tower)
   }
 
   best
@@ -163,16 +174,19 @@ fn Mesh.offer(
   edit improved: Deque<TowerId>,
 ) {
   proved require now.towers.size == @links_at.size, now.links.size == @links.size
-  proved require tower < best.size, @is_sound(now, best)
+  proved require tower < best.size, @is_sound(now, best), @are_found(now, best)
   proved require improved.items().all(other => other < best.size)
   claim improved.items().all(other => other < best.size)
   claim @is_sound(now, best) and @has_offered(now, best, tower, @links_at[tower])
+  claim @are_found(now, best) and @has_shared(now, best, tower, @links_at[tower])
   claim only_improves(old best, best, improved.items())
   claim every other in (old improved).items() { improved.items().has(other) }
 
   service = best[tower]
-  for link in @links_at[tower] {
+  for at, link in @links_at[tower] {
     invariant @is_sound(now, best) and best[tower] == service
+    invariant @are_found(now, best) and @has_shared(now, best, tower, @links_at[tower][..at])
+    invariant only_improves(old best, best, improved.items())
 
     neighbor = @links[link].opposite(tower)
     offered =
@@ -183,6 +197,7 @@ fn Mesh.offer(
         chain_grows(self, now, tower, neighbor, slowest)
       }
 
+      proof offer_is_found(self, now, tower, link, service)
       best[neighbor] = offered
       improved.push_back(neighbor)
     }

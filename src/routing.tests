@@ -62,3 +62,29 @@ test "routing agrees with trying every chain" (
   now = Conditions { towers: states, links: links.map(link => link.state) }
   expect mesh.route(now) == best_by_trying_all(states, wires, gateway, uplink)
 }
+
+type ManyTowers = Int where 0 <= it < 12
+
+// This doesn't look at the rule for blame, and its networks are too large to try every chain.
+test "mending what's blamed, one failure after another, brings service back with no wasted trip" (
+  towers: [TowerState; 12],
+  links: [LinkState; 14],
+  spares: [(ManyTowers, ManyTowers); 3],
+  tower: ManyTowers,
+) {
+  var pairs = List.filled_by(11, id => (TowerId(id), TowerId(id + 1)))
+  for (from, to) in spares { pairs.push((from, to)) }
+  mesh = mesh_of(12, pairs)
+  var now = Conditions { towers, links }
+  needed = if mesh.route(now)[tower] is :cut_off(failures, _) { failures } else { 0 }
+  for mended in 0..needed {
+    :cut_off(failures, cause) = mesh.route(now)[tower] else panic("service came back early")
+    expect failures == needed - mended
+    match cause {
+      :flat_battery(id) | :broken_tower(id) => now.towers[id] = :powered
+      :rain_fade(id) | :broken_link(id) => now.links[id] = :working(1)
+    }
+  }
+
+  expect mesh.route(now)[tower] is :served(_)
+}

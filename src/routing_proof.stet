@@ -39,11 +39,12 @@ spec fn Mesh.has_offered(
   }
 }
 
-// No tower has lost any speed, and each one that changed is queued.
+// No tower has lost any speed or gained any failures, and each one that changed is queued.
 spec fn only_improves(before: [Service], after: [Service], queued: [TowerId]) -> Bool {
   before.size == after.size and every tower in 0..before.size {
     (after[tower] == before[tower] or queued.has(tower))
       and (before[tower] is not :served(speed) or after[tower].delivers(speed))
+      and after[tower].is_within(0, before[tower])
   }
 }
 

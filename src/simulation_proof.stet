@@ -5,7 +5,8 @@ part of simulation
 spec fn is_right_entry(entry: Entry, village: Village, mesh: Mesh, now: Conditions) -> Bool {
   (entry is :lost(_)) == (not mesh.has_chain(now, village.tower))
     and (entry is :slow) == is_slow(village, mesh, now)
-    and (entry is not :lost(cause) or now.shows(cause))
+    and (entry is not :lost(cause)
+      or (now.shows(cause) and mesh.is_responsible(now, village.tower, cause)))
 }
 
 spec fn has_entered(

@@ -116,7 +116,7 @@ out. These hold for every call that returns a report.
   and each repair's time and closed-trail minutes are those of the same season.
 
 A plan fails with a `BadPlan` only if it has the fault that's named, and no plan with such a fault
-gets a report.
+gets a report. Every call ends, though nothing is proved about how soon.
 
 The proofs stop at the weather's formulas. They show that each minute asks about the right storms,
 time and place, and take the rain, sunlight and fade that come back as given. They also assume that
@@ -130,8 +130,7 @@ time and place, and take the rain, sunlight and fade that come back as given. Th
 - A tower's lowest charge, a link's slowed minutes and deepest fade, and `lost_hours`.
 - That the largest loss is listed first, and that an outage isn't split while its cause stays the
   same.
-- That a call ends without a panic, that impossible numbers from Rust are rejected, and the Rust
-  planner.
+- That a call doesn't panic, that impossible numbers from Rust are rejected, and the Rust planner.
 
 tests/model.tests also compares whole reports, for small random networks and seasons, with a slow
 and plain model. It shares the weather's formulas, which have tests of their own.

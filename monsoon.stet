@@ -29,6 +29,9 @@ export fn simulate_season(network: Network, season: Season) -> Report fails BadP
       and (every village in result.villages { village.counts_once(season.minutes) })
   }
 
+  // No shape of network can keep the search for chains going forever.
+  claim terminates
+
   var simulation = Simulation(network, season)
   while simulation.minute < season.minutes { simulation.step() }
   simulation.report()

@@ -1,6 +1,6 @@
 // Finds the best chain from the gateway to each tower, and what to blame if that chain is down.
 
-part routing_blame, routing_proof
+part routing_blame, routing_proof, routing_termination
 
 // A position in the network's list of towers.
 pub type TowerId = Size
@@ -140,6 +140,7 @@ pub fn Mesh.route(self, now: Conditions) -> List<Service> {
   var improved = Deque<TowerId>()
   improved.push_back(@gateway)
   while improved.pop_front() is some(tower) {
+    decreases (count_isolated(best), total_failures(best), total_handicap(best), improved.size)
     invariant @is_sound(now, best) and improved.items().all(other => other < best.size)
     invariant every other in 0..best.size {
       improved.items().has(other) or @has_offered(now, best, other, @links_at[other])
@@ -184,6 +185,8 @@ fn Mesh.offer(
   claim @is_sound(now, best) and @has_offered(now, best, tower, @links_at[tower])
   claim @are_found(now, best) and @has_shared(now, best, tower, @links_at[tower])
   claim only_improves(old best, best, improved.items())
+  claim room_to_improve(best) < room_to_improve(old best)
+    or (best == old best and improved.size == (old improved).size)
   claim every other in (old improved).items() { improved.items().has(other) }
 
   service = best[tower]
@@ -191,6 +194,8 @@ fn Mesh.offer(
     invariant @is_sound(now, best) and best[tower] == service
     invariant @are_found(now, best) and @has_shared(now, best, tower, @links_at[tower][..at])
     invariant only_improves(old best, best, improved.items())
+    invariant room_to_improve(best) < room_to_improve(old best)
+      or (best == old best and improved.size == (old improved).size)
 
     neighbor = @links[link].opposite(tower)
     offered =

@@ -198,6 +198,22 @@ test "a plan whose parts don't fit together is refused" {
   ) fails :breakdown_of_unknown_radio(0)
 }
 
+test "a refusal says in words which item is at fault, and how" {
+  (fault, words) = each(
+    (BadPlan.unknown_gateway, "the gateway isn't one of the towers"),
+    (BadPlan.link_to_unknown_tower(7), "link 7 ends at a tower that doesn't exist"),
+    (BadPlan.link_to_itself(7), "link 7 joins a tower to itself"),
+    (BadPlan.village_at_unknown_tower(7), "village 7 is served by a tower that doesn't exist"),
+    (BadPlan.isolated_village(7), "village 7 can't reach the gateway even when everything works"),
+    (BadPlan.breakdown_at_unknown_tower(7), "breakdown 7 is at a tower that doesn't exist"),
+    (
+      BadPlan.breakdown_of_unknown_radio(7),
+      "breakdown 7 names a link that doesn't end at its tower",
+    ),
+  )
+  expect "{fault}" == words
+}
+
 type LineLink = Int where 0 <= it < 2
 type LineTower = Int where 0 <= it < 3
 

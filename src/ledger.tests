@@ -23,6 +23,10 @@ test "an outage ends when service returns or its cause changes" {
 
 test "hours aren't rounded" { expect report_of([Entry.lost(fade); 90]).lost_hours() == 1.5 }
 
+test "slow minutes aren't hours without service" {
+  expect report_of([Entry.slow; 60]).lost_hours() == 0.0
+}
+
 type Kind = Int where 0 <= it < 4
 
 test "the outages and the losses both tell what was entered" (kinds: List<Kind>) {

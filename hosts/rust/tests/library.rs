@@ -95,13 +95,26 @@ fn solar(network: &mut Network) -> &mut Solar {
 
 #[test]
 fn impossible_numbers_are_rejected() {
-    let mistakes: [fn(&mut Network, &mut Season); 8] = [
+    let mistakes: [fn(&mut Network, &mut Season); 15] = [
         |network, _| solar(network).battery.recovery_wh = 1201,
         |network, _| solar(network).battery.recovery_wh = 200,
         |network, _| solar(network).battery.initial_wh = 1201,
         |network, _| network.links[0].radio.rain_loss.k = f64::NAN,
         |network, _| network.links[0].radio.modes[0].margin_db = -1.0,
         |network, _| network.links[0].radio.modes.clear(),
+        |network, _| network.links[0].radio.modes[0].mbps = 0,
+        |network, _| network.links[0].radio.modes[0].margin_db = f64::INFINITY,
+        |network, _| network.links[0].radio.rain_loss.alpha = 0.0,
+        |network, _| network.uplink_mbps = 0,
+        |network, _| {
+            let ford = Crossing { place: point(0), closes_at_mm_per_hour: 0, drain_minutes: 0 };
+            network.towers[0].trail.crossings.push(ford)
+        },
+        |_, season| {
+            let part = Part::WholeTower;
+            season.breakdowns.push(Breakdown { minute: 0, tower: 0, part, work_minutes: 0 })
+        },
+        |_, season| season.daylight.sunset = 1441,
         |_, season| season.daylight.sunset = 360,
         |_, season| season.storms[0].shade_percent = 101,
     ];

@@ -134,6 +134,20 @@ mod tests {
     }
 
     #[test]
+    fn the_upgrade_that_saves_most_comes_first_even_if_it_costs_more() {
+        // The relay needs 1,680 Wh and has 960 to spend. Even with more panels it makes only about
+        // 400 in this light, so they just delay its shutdown. A larger battery prevents it.
+        let gloom = Storm { shade_percent: 95, ..darkness_over_thulo_lekh() };
+        let (network, seasons) = (district::network(), two_days(vec![gloom]));
+        let ranking = rank(&network, &seasons, u32::MAX).unwrap();
+        let [(best, most), (second, less)] = ranking[..] else { panic!("got {ranking:?}") };
+        assert_eq!(best, Upgrade { tower: THULO_LEKH, work: Work::Battery });
+        assert_eq!(second, Upgrade { tower: THULO_LEKH, work: Work::Panels });
+        assert_eq!(most, lost_minutes(&network, &seasons).unwrap());
+        assert!(less < most);
+    }
+
+    #[test]
     fn dishes_at_either_end_save_a_faded_link() {
         // This fades the last link by 25 dB, where its margin is 21.
         let rain = Storm {

@@ -59,7 +59,6 @@ pub proof fn no_tower_restarts_early(
   claim joules_at(history, tower, minute) >= solar.battery.recovery_wh * 3600
 
   plan_is_kept(history, network, season, minute)
-  recall(history, network, season, minute)
 }
 
 spec fn joules_made(network: Network, season: Season, tower: Int, minutes: Int) -> Int {
@@ -134,7 +133,6 @@ pub proof fn nobody_walks_through_a_flood(
     == history.state_at(minute).repairs.technician.distance_toward(tower)
 
   trail_stays_closed(history, network, season, tower, crossing, flooded_at, minute)
-  recall(history, network, season, minute)
 }
 
 // Says that the technician was at a breakdown's tower, in daylight, some time after it happened.

@@ -120,7 +120,6 @@ fn add_jobs(
   claim every job in jobs { job.minutes_left > 0 }
 
   while latest_first.last() is some(id) and breakdowns[id].minute <= minute {
-    invariant latest_first.is_prefix_of(old latest_first)
     invariant every job in jobs {
       every other in latest_first { is_older(breakdowns, job.id, other) }
     }

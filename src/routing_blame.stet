@@ -207,10 +207,5 @@ proof fn blame_is_right(mesh: Mesh, now: Conditions, best: [Service], tower: Tow
     } by {
       way_is_matched(mesh, now, best, way.links, tower)
     }
-
-    prove mesh.has_no_better_way(now, tower, failures)
-    prove mesh.is_responsible(now, tower, cause) by {
-      unfold mesh.is_responsible(now, tower, cause)
-    }
   }
 }

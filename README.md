@@ -111,7 +111,7 @@ out. These hold for every call that returns a report.
   at its tower. Trips follow the order in NOTES.md, and the technician is idle only at night, on a
   closed trail, or with nothing to reach.
 - **Links.** A link that isn't broken runs in the fastest mode that can stand that minute's fade on
-  its own path, and is down only if none can.
+  its own path, to within 0.001 dB, and is down only if none can.
 - **The other reports.** Each tower's flat and broken minutes, each link's faded and broken minutes,
   and each repair's time and closed-trail minutes are those of the same season.
 

@@ -1,26 +1,7 @@
 # Notes
 
 ## Open questions
-- **What makes equipment fail?** SPEC.md doesn't say. The planner lists the breakdowns along with
-  its invented weather, so that every upgrade is tried against the same bad luck.
-- **Who is responsible when failures overlap?** Of a village's chains to the gateway, we take the
-  one with the fewest failures, and blame its failure nearest the gateway. So mending what was
-  blamed may only uncover another failure. To value an upgrade, run the season again with it.
-- **Who is responsible when both sides of a ring are down?** A tie goes to a tower before a link,
-  and then to the lowest id, so the order of the planner's list can decide it. In the demo, Deurali
-  and Chautara go flat together, and 144 of Pipalbot's 224 lost hours go to whichever is listed
-  first. The totals and the best upgrade don't change. A tie could instead go to the failure that
-  began last, or the report could name both.
-- **Does a breakdown count as shutting down?** We say that it does, so a repaired solar tower also
-  waits for its recovery charge. That wait is blamed on its battery. So a one-minute breakdown can
-  show as hours of "flat battery" at a tower that never reached its cutoff. The wait could instead
-  be blamed on the breakdown, or a repaired tower could restart at once.
-- **May the technician turn back from a closed trail?** We say no, since a crossing has no position
-  along its trail. So in the demo's district, a landslide one minute into a trip holds the
-  technician for three days, even if the gateway breaks at the base. To allow it, the planner would
-  have to say how far along each crossing is.
-- **Should a village with no chain at all be refused?** We refuse the plan, since nothing could be
-  blamed. It could instead lose the whole season, to a cause of its own.
+None.
 
 ## Rules that must always hold
 1. **Service.** A village has service exactly when a chain of powered towers and working links
@@ -32,8 +13,24 @@
 5. **No free energy.** A tower never runs on energy that it doesn't have, and a battery never holds
    more than its capacity.
 6. **Safe trails.** The technician never walks a closed trail, and nothing is repaired from afar.
+7. **Real savings.** Putting a tower on the mains and running the same seasons saves each village
+   exactly that tower's power figure, and no panels or battery there can save more. Likewise, links
+   that can't fade save exactly its dishes figure.
+8. **Won once.** A village never wins back a minute that it didn't lose, and one remedy wins a
+   minute once, however many failures it clears.
+9. **Any order.** Listing the towers or links in another order changes no figure of what's won back.
 
 ## Other rules
+- Equipment fails only when the planner says. It lists the breakdowns along with its invented
+  weather, so that every upgrade is tried against the same bad luck.
+- When failures overlap, the blame goes to the village's chain with the fewest failures, and to that
+  chain's failure nearest the gateway. So mending what was blamed may only uncover another failure.
+- When chains tie, as when both sides of a ring are down, the blame goes to a tower before a link,
+  and then to the one that's listed first.
+- A breakdown counts as shutting down, so a repaired solar tower also waits for its recovery charge.
+  That wait is blamed on its battery, even if it never reached its cutoff.
+- The technician never turns back from a closed trail, even if something breaks at the base.
+- A plan is refused if a village has no chain even when everything works.
 - Links carry traffic both ways, and traffic finds another chain at once.
 - A mode stands a fade of up to 0.001 dB over its margin, so that rounding doesn't drop a link
   that's exactly at it.
@@ -57,3 +54,21 @@
 - Equipment that's both broken and flat, or broken and faded, counts as broken.
 - A storm or a breakdown that starts after the season's end has no effect, though such a
   breakdown must still name a real tower and radio.
+
+### Winning back
+- Each season starts afresh, and the figures are summed over the seasons. With none, they're zero.
+- Each tower, the gateway included, is given three remedies, one at a time:
+  - **Power.** Its battery is never flat, so it doesn't wait for its recovery charge after a repair
+    either. While it's broken, it's still down.
+  - **Dishes.** No link that ends at it fades. A link with a broken radio is still down.
+  - **Whole relay.** It always runs, none of its links fades, and its own radios always work. A
+    radio that's broken at the far end of a link is still broken.
+- A remedy wins back a minute that a village lost, if the village would have had service in it, at
+  any speed, with that remedy alone. Everything else stays as it was in that minute, even what the
+  technician has mended. The blame doesn't matter, and several remedies may win the same minute.
+- A lost minute is beyond one relay if no remedy at any tower wins it back.
+- Each remedy's towers are ranked by household-minutes, most first: each village's minutes times its
+  households, added up. Towers that tie keep the order of their list, and a zero is left out.
+- A village may have no households. Its minutes are still given.
+- The network is checked first, even with no seasons, then the number of households, and then each
+  season in order. Seasons are numbered from 0, as everything else is.

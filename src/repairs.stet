@@ -59,8 +59,16 @@ pub fn Repairs.new(breakdowns: [Breakdown]) -> Repairs {
   }
 }
 
+// Which of a broken link's two radios are at fault.
+pub type BrokenRadios = only_at(TowerId) | both
+
 // The equipment that's broken during one minute.
-pub data Damage { towers: Set<TowerId> = Set(), links: Set<LinkId> = Set() }
+pub data Damage { towers: Set<TowerId> = Set(), links: Map<LinkId, BrokenRadios> = Map() }
+
+// Says whether a link would still be broken if the radio at `tower` worked.
+pub fn Damage.is_far_radio_broken(self, link: LinkId, tower: TowerId) -> Bool {
+  @links.get(link) is some(radios) and radios != :only_at(tower)
+}
 
 // Says that this is what's broken during the minute that `repairs` is about to pass.
 pub spec fn Damage.is_of(self, repairs: Repairs) -> Bool {
@@ -147,9 +155,12 @@ fn damage_from(jobs: [Job], breakdowns: [Breakdown]) -> Damage {
 
   var damage = Damage {}
   for job in jobs {
-    _ = match breakdowns[job.id].part {
-      :whole_tower => damage.towers.add(job.tower)
-      :radio(link) => damage.links.add(link)
+    match breakdowns[job.id].part {
+      :whole_tower => _ = damage.towers.add(job.tower)
+      :radio(link) => {
+        edit radios = damage.links.get_or_insert(link, :only_at(job.tower))
+        if radios != :only_at(job.tower) { radios = :both }
+      }
     }
   }
 

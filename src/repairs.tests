@@ -38,6 +38,17 @@ test "equipment is broken until the last minute of the work is over" {
   }
 }
 
+test "each end of a link is broken until its own radio is mended" {
+  // The radio at tower 1 breaks twice, and is mended by minute 10. The one at tower 0 comes next.
+  radio = Breakdown { ..breaks(1, 0), part: :radio(7) }
+  var repairs = Repairs([radio, radio, Breakdown { ..radio, tower: 0, minute: 3 }])
+  for minute in 0..20 {
+    damage = repairs.step([Access { walk_minutes: 0 }; 2], u32(minute), true)
+    expect damage.is_far_radio_broken(7, 0) == (minute < 10)
+    expect damage.is_far_radio_broken(7, 1) == (3 <= minute < 15)
+  }
+}
+
 test "the oldest breakdown goes first, and each trip starts from the base" {
   expect repair_times([breaks(1, 1), breaks(2, 0)]) == [80, 35]
 }

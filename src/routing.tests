@@ -88,3 +88,28 @@ test "mending what's blamed, one failure after another, brings service back with
 
   expect mesh.route(now)[tower] is :served(_)
 }
+
+test "a tower that's down is an island of its own, and so is what's behind it" {
+  mesh = mesh_of(5, [(0, 1), (1, 2), (2, 4), (4, 3)])
+  now = Conditions {
+    towers: [:powered, :powered, :flat, :powered, :powered],
+    links: [:working(5); 4],
+  }
+
+  expect mesh.islands(now) == [0, 0, 2, 3, 3]
+}
+
+test "two towers share an island exactly when one could be the other's gateway" (
+  towers: [TowerState; 5],
+  links: [DrawnLink; 6],
+) {
+  states = each(towers, [TowerState.powered; 5])
+  mesh = mesh_of(5, links.map(link => (TowerId(link.from), TowerId(link.to))))
+  islands = mesh.islands(Conditions { towers: states, links: links.map(link => link.state) })
+  wires = links.map(link => Wire { from: link.from, to: link.to, state: link.state })
+  for gateway in 0..5 {
+    for tower, service in best_by_trying_all(states, wires, gateway, 100) {
+      expect (islands[tower] == islands[gateway]) == (tower == gateway or service is :served(_))
+    }
+  }
+}

@@ -33,7 +33,7 @@ pub data Ends { from: TowerId, to: TowerId }
 
 pub fn Ends.has(self, tower: TowerId) -> Bool { @from == tower or @to == tower }
 
-fn Ends.opposite(self, tower: TowerId) -> TowerId {
+pub fn Ends.opposite(self, tower: TowerId) -> TowerId {
   claim if @has(tower) {
     (tower, result) == (@from, @to) or (tower, result) == (@to, @from)
   }

@@ -1,0 +1,69 @@
+// The ways to improve one relay, and what each of them would reconnect during one minute.
+
+import ./repairs { Damage }
+import ./routing { Conditions, IslandId, LinkId, Mesh, TowerId, TowerState }
+
+pub type Remedy = power | dishes | whole_relay
+
+// Says whether a tower would run if it had the remedy.
+table runs_with(remedy: Remedy, state: TowerState) -> Bool {
+  _            | :powered => true
+  :power       | :flat    => true
+  :whole_relay | _        => true
+  _            | _        => false
+}
+
+// A network during one minute, split into islands.
+pub type Situation {
+  pub readonly mesh: read Mesh,
+  pub readonly now: read Conditions,
+  pub readonly damage: read Damage,
+  pub readonly islands: List<IslandId>,
+}
+
+pub fn Situation.new(mesh: Mesh, now: Conditions, damage: Damage) -> Situation {
+  Situation { mesh, now, damage, islands: mesh.islands(now) }
+}
+
+fn Situation.is_with_gateway(self, tower: TowerId) -> Bool {
+  @islands[tower] == @islands[@mesh.gateway]
+}
+
+pub fn Situation.is_served(self, tower: TowerId) -> Bool {
+  @now.towers[@mesh.gateway] is :powered and @is_with_gateway(tower)
+}
+
+// Returns the islands that have no service, and would have it with `remedy` at `tower`. A remedy
+// only changes one tower and its links, so all that it can do is join that tower's island to its
+// neighbors'. Finding those takes no search, which makes it cheap to try every tower in every
+// minute.
+pub fn Situation.reconnected_by(self, remedy: Remedy, tower: TowerId) -> Set<IslandId> {
+  var reconnected = Set<IslandId>()
+  if not runs_with(remedy, @now.towers[tower]) { return reconnected }
+
+  links = @mesh.links_at[tower]
+  reaches_gateway = @is_with_gateway(tower)
+    or links.any(link => @hop(remedy, tower, link) is some(far) and @is_with_gateway(far))
+  if not reaches_gateway { return reconnected }
+
+  if not @is_served(tower) { reconnected.add(@islands[tower]) }
+  for link in links {
+    if @hop(remedy, tower, link) is some(far) and not @is_served(far) {
+      reconnected.add(@islands[far])
+    }
+  }
+
+  reconnected
+}
+
+// Returns the tower at a link's far end, if it's powered and the link would work with `remedy`.
+fn Situation.hop(self, remedy: Remedy, tower: TowerId, link: LinkId) -> TowerId? {
+  works = match @now.links[link] {
+    :working(_) => true
+    :faded => remedy is :dishes | :whole_relay
+    :broken => remedy is :whole_relay and not @damage.is_far_radio_broken(link, tower)
+  }
+
+  far = @mesh.links[link].opposite(tower)
+  if works and @now.towers[far] is :powered { far } else { none }
+}

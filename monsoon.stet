@@ -1,6 +1,8 @@
 // Drifts storms across a chain of solar-powered radio relays, and reports each village's time
-// without service, traced to the tower or link responsible.
+// without service, traced to the tower or link responsible, and what improving one relay would
+// win back.
 
+import ./src/comparison { Comparison, Tally }
 import ./src/history { History }
 import ./src/plan { BadPlan, Network, Season }
 import ./src/simulation { Report, Simulation }
@@ -33,6 +35,15 @@ export fn simulate_season(network: Network, season: Season) -> Report fails BadP
   claim terminates
 
   var simulation = Simulation(network, season)
-  while simulation.minute < season.minutes { simulation.step() }
+  while simulation.minute < season.minutes { _ = simulation.step() }
   simulation.report()
+}
+
+// Takes a network through each season afresh, and says which of the lost minutes each remedy at
+// each tower would win back.
+export fn compare_remedies(network: Network, seasons: [Season]) -> Comparison fails BadPlan {
+  _ = network.mesh()
+  var tally = Tally(network)
+  for season in seasons { tally.add_season(network, season) }
+  tally.report()
 }

@@ -25,7 +25,7 @@ pub data Report {
 
 pub type Simulation {
   pub readonly network: Network,
-  mesh: Mesh,
+  pub readonly mesh: Mesh,
   pub readonly minute: Minutes = 0,
   forecast: Forecast,
   repairs: Repairs,
@@ -91,8 +91,8 @@ pub fn Simulation.new(network: Network, season: Season) -> Simulation fails BadP
   }
 }
 
-// Passes one minute.
-pub fn Simulation.step(edit self) {
+// Passes one minute, and returns what worked and what was broken during it.
+pub fn Simulation.step(edit self) -> (Conditions, Damage) {
   proved require @minute < @season.minutes
   claim @minute == old @minute + 1 and identical(@network, old @network) and @season == old @season
 
@@ -125,6 +125,7 @@ pub fn Simulation.step(edit self) {
 
   @history = proof_only(History { ..@history, minutes: @history.minutes + [latest] })
   @minute += 1
+  (now, damage)
 }
 
 fn soak_trails(edit trails: [Access], network: Network, sky: Sky, minute: Minutes) {

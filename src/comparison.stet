@@ -1,0 +1,100 @@
+// Adds up the lost minutes that each remedy at each tower would win back.
+
+import ./plan { Network, Season, Village }
+import ./remedies { Remedy, Situation }
+import ./simulation { Simulation }
+
+// What one remedy would win back, at each tower in turn.
+pub data RemedyReport {
+  // The minutes by tower and then by village, as in `minutes_won[tower][village]`.
+  minutes_won: List<List<Int>>,
+}
+
+pub data VillageTotals {
+  // The minutes without service.
+  lost_minutes: Int = 0,
+  // Those of them that no remedy at any tower wins back.
+  beyond_one_relay_minutes: Int = 0,
+}
+
+// What improving one relay would win back, over all the seasons. Several remedies may each win the
+// same minute, so their figures can't be added.
+pub data Comparison {
+  // The tower's battery is never flat. While the tower is broken, it's still down.
+  power: RemedyReport,
+  // No link that ends at the tower fades. A link with a broken radio is still down.
+  dishes: RemedyReport,
+  // The tower always runs, none of its links fades, and its own radios always work.
+  whole_relay: RemedyReport,
+  villages: List<VillageTotals>,
+}
+
+// The figures so far. Each remedy's are by tower and then by village.
+pub type Tally {
+  power: List<List<Int>>,
+  dishes: List<List<Int>>,
+  whole_relay: List<List<Int>>,
+  villages: List<VillageTotals>,
+}
+
+pub fn Tally.new(network: Network) -> Tally {
+  zeros = List.filled(network.towers.size, List.filled(network.villages.size, 0))
+  villages = List.filled(network.villages.size, VillageTotals {})
+  Tally { power: zeros, dishes: zeros, whole_relay: zeros, villages }
+}
+
+pub fn Tally.add_season(edit self, network: Network, season: Season) {
+  var simulation = Simulation(network, season)
+  while simulation.minute < season.minutes {
+    (now, damage) = simulation.step()
+    @add_minute(Situation(simulation.mesh, now, damage), network.villages)
+  }
+}
+
+fn Tally.add_minute(edit self, situation: Situation, villages: [Village]) {
+  if villages.all(village => situation.is_served(village.tower)) { return }
+
+  residents = villages_by_island(situation, villages)
+  var is_won = List.filled(residents.size, false)
+  add_wins(edit @power, edit is_won, :power, situation, residents)
+  add_wins(edit @dishes, edit is_won, :dishes, situation, residents)
+  add_wins(edit @whole_relay, edit is_won, :whole_relay, situation, residents)
+  for id, village in villages {
+    if situation.is_served(village.tower) { continue }
+    @villages[id].lost_minutes += 1
+    if not is_won[situation.islands[village.tower]] { @villages[id].beyond_one_relay_minutes += 1 }
+  }
+}
+
+fn villages_by_island(situation: Situation, villages: [Village]) -> List<List<Size>> {
+  var residents = List.filled(situation.islands.size, List<Size>())
+  for id, village in villages { residents[situation.islands[village.tower]].push(id) }
+  residents
+}
+
+// Tries one remedy at each tower, and marks the islands that it wins back.
+fn add_wins(
+  edit minutes_won: [List<Int>],
+  edit is_won: [Bool],
+  remedy: Remedy,
+  situation: Situation,
+  residents: [List<Size>],
+) {
+  for tower in 0..minutes_won.size {
+    edit by_village = minutes_won[tower]
+    for island in situation.reconnected_by(remedy, tower) {
+      is_won[island] = true
+      for village in residents[island] { by_village[village] += 1 }
+    }
+  }
+}
+
+pub fn Tally.report(take self) -> Comparison {
+  Tally { power, dishes, whole_relay, villages } = take self
+  Comparison {
+    power: RemedyReport { minutes_won: power },
+    dishes: RemedyReport { minutes_won: dishes },
+    whole_relay: RemedyReport { minutes_won: whole_relay },
+    villages,
+  }
+}

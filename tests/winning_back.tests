@@ -1,0 +1,133 @@
+// Small networks whose figures can be worked out by hand.
+
+import ../monsoon { compare_remedies, simulate_season }
+import ../src/comparison { Comparison }
+import ../src/ledger { Loss }
+import ../src/plan { Link, Network, Season, Tower, Village }
+import ../src/power { Battery, Power, Solar }
+import ../src/radio { Mode, Radio, RainLoss }
+import ../src/repairs { Breakdown, Part }
+import ../src/skies { point, six_to_six, storm_over }
+import ../src/trails { Trail }
+import ../src/weather { Storm }
+
+// The towers. G is the gateway.
+const g = 0
+const a = 1
+const b = 2
+const c = 3
+
+// It has no panels, and is flat from this minute on.
+fn lasts(minutes: u32) -> Power {
+  battery = Battery { capacity_wh: 1000, cutoff_wh: 0, recovery_wh: 1, initial_wh: minutes }
+  :solar(Solar { panel_watts: 0, load_watts: 60, battery })
+}
+
+// The trails are too long for anything to be repaired, and each village needs more speed than any
+// link has.
+fn network(powers: [Power], links: [(Int, Int)], villages: [Int]) -> Network {
+  trail = Trail { walk_minutes: 1000, crossings: [] }
+  modes = [Mode { mbps: 10, margin_db: 30.0 }]
+  radio = Radio { rain_loss: RainLoss { k: 1.0, alpha: 1.0 }, modes }
+  Network {
+    towers: List.filled_by(powers.size, id => Tower {
+      place: point(i32(id * 1000)),
+      power: powers[id],
+      trail,
+    }),
+    links: links.map(((from, to)) => Link { from, to, radio }),
+    villages: villages.map(tower => Village { tower, needs_mbps: 100 }),
+    gateway: g,
+    uplink_mbps: 1000,
+  }
+}
+
+fn season(storms: [Storm] = [], breakdowns: [Breakdown] = []) -> Season {
+  Season { minutes: 100, daylight: six_to_six, storms, breakdowns }
+}
+
+// It drops every link.
+fn rain(start: u32, end: u32) -> Storm {
+  Storm { ..storm_over(point(0), 10_000, 100), start, duration: end - start }
+}
+
+fn breaks(tower: Size, minute: u32, part: Part = :whole_tower) -> Breakdown {
+  Breakdown { minute, tower, part, work_minutes: 1 }
+}
+
+// Returns each village's lost minutes, and those that are beyond one relay.
+fn totals(comparison: Comparison) -> List<(Int, Int)> {
+  comparison.villages.map(village => (village.lost_minutes, village.beyond_one_relay_minutes))
+}
+
+test "power wins back less than a battery is blamed for, when the next tower goes flat too" {
+  line = network([:mains, lasts(60), lasts(80)], [(g, a), (a, b)], [a, b])
+  expect simulate_season(line, season()).villages[each(0, 1)].losses
+    == [Loss { cause: :flat_battery(a), minutes: 40 }]
+
+  comparison = compare_remedies(line, [season()])
+  expect comparison.power.minutes_won == [[0, 0], [40, 20], [0, 0]]
+  expect totals(comparison) == [(40, 0), (40, 20)]
+}
+
+test "power on either side of a ring wins back the same minutes, however slow the service" {
+  (first, second) = each((lasts(60), lasts(70)), (lasts(70), lasts(60)))
+  ring = network([:mains, first, second, :mains], [(g, a), (a, c), (c, b), (b, g)], [c])
+  comparison = compare_remedies(ring, [season()])
+  expect comparison.power.minutes_won == [[0], [30], [30], [0]]
+  expect totals(comparison) == [(30, 0)]
+}
+
+test "dishes that clear two links win each minute once" {
+  line = network([:mains; 3], [(g, a), (a, b)], [b])
+  comparison = compare_remedies(line, [season([rain(10, 40)])])
+  expect comparison.dishes.minutes_won == [[0], [30], [0]]
+  expect comparison.whole_relay.minutes_won == [[0], [30], [0]]
+  expect comparison.power.minutes_won == [[0], [0], [0]]
+}
+
+test "a broken radio is only won back by the whole relay at its own end" {
+  pair = network([:mains; 2], [each((g, a), (a, g))], [a])
+  one = compare_remedies(pair, [season([rain(40, 60)], [breaks(a, 50, :radio(0))])])
+  expect totals(one) == [(60, 0)]
+  expect one.dishes.minutes_won == [[10], [10]]
+  expect one.whole_relay.minutes_won == [[10], [60]]
+
+  breakdowns = [breaks(a, 50, :radio(0)), breaks(g, 90, :radio(0))]
+  both = compare_remedies(pair, [season([rain(40, 60)], breakdowns)])
+  expect totals(both) == [(60, 10)]
+  expect both.whole_relay.minutes_won == [[10], [50]]
+}
+
+test "power doesn't help a tower while it's broken" {
+  pair = network([:mains, lasts(30)], [(g, a)], [a])
+  comparison = compare_remedies(pair, [season([], [breaks(a, 70)])])
+  expect totals(comparison) == [(70, 0)]
+  expect comparison.power.minutes_won == [[0], [40]]
+  expect comparison.whole_relay.minutes_won == [[0], [70]]
+}
+
+test "the gateway has remedies too" {
+  pair = network([lasts(30), :mains], [(g, a)], [g, a])
+  comparison = compare_remedies(pair, [season([rain(50, 55)], [breaks(g, 70)])])
+  expect comparison.power.minutes_won == [[40, 35], [0, 0]]
+  expect comparison.dishes.minutes_won == [[0, 0], [0, 0]]
+  expect comparison.whole_relay.minutes_won == [[70, 70], [0, 0]]
+}
+
+fn fork() -> Network {
+  network([:mains, lasts(40), lasts(80)], [(g, a), (g, b)], [a, b])
+}
+
+test "each season starts afresh, and the figures are summed" {
+  comparison = compare_remedies(fork(), [season(), season()])
+  expect comparison.power.minutes_won == [[0, 0], [120, 0], [0, 40]]
+  expect totals(comparison) == [(120, 0), (40, 0)]
+}
+
+test "with no seasons, every figure is zero" {
+  comparison = compare_remedies(fork(), [])
+  report = each(comparison.power, comparison.dishes, comparison.whole_relay)
+  expect report.minutes_won == [[0, 0], [0, 0], [0, 0]]
+  expect totals(comparison) == [(0, 0), (0, 0)]
+}

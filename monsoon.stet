@@ -40,10 +40,11 @@ export fn simulate_season(network: Network, season: Season) -> Report fails BadP
 }
 
 // Takes a network through each season afresh, and says which of the lost minutes each remedy at
-// each tower would win back.
-export fn compare_remedies(network: Network, seasons: [Season]) -> Comparison fails BadPlan {
+// each tower would win back. `households` has a number for each village.
+export fn compare_remedies(network: Network, seasons: [Season], households: [u32]) -> Comparison
+    fails BadPlan {
   _ = network.mesh()
   var tally = Tally(network)
   for season in seasons { tally.add_season(network, season) }
-  tally.report()
+  tally.report(households)
 }

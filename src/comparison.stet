@@ -1,6 +1,7 @@
 // Adds up the lost minutes that each remedy at each tower would win back.
 
 import ./plan { Network, Season, Village }
+import ./ranking { Standing, rank }
 import ./remedies { Remedy, Situation }
 import ./simulation { Simulation }
 
@@ -8,6 +9,8 @@ import ./simulation { Simulation }
 pub data RemedyReport {
   // The minutes by tower and then by village, as in `minutes_won[tower][village]`.
   minutes_won: List<List<Int>>,
+  // The towers by household-minutes, most first. Ties keep their order, and zeros are left out.
+  ranking: List<Standing>,
 }
 
 pub data VillageTotals {
@@ -89,12 +92,12 @@ fn add_wins(
   }
 }
 
-pub fn Tally.report(take self) -> Comparison {
+pub fn Tally.report(take self, households: [u32]) -> Comparison {
   Tally { power, dishes, whole_relay, villages } = take self
   Comparison {
-    power: RemedyReport { minutes_won: power },
-    dishes: RemedyReport { minutes_won: dishes },
-    whole_relay: RemedyReport { minutes_won: whole_relay },
+    power: RemedyReport { ranking: rank(power, households), minutes_won: power },
+    dishes: RemedyReport { ranking: rank(dishes, households), minutes_won: dishes },
+    whole_relay: RemedyReport { ranking: rank(whole_relay, households), minutes_won: whole_relay },
     villages,
   }
 }

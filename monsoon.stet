@@ -2,7 +2,7 @@
 // without service, traced to the tower or link responsible, and what improving one relay would
 // win back.
 
-import ./src/comparison { Comparison, Tally }
+import ./src/comparison { BadComparison, Comparison, Tally, check }
 import ./src/history { History }
 import ./src/plan { BadPlan, Network, Season }
 import ./src/simulation { Report, Simulation }
@@ -42,8 +42,8 @@ export fn simulate_season(network: Network, season: Season) -> Report fails BadP
 // Takes a network through each season afresh, and says which of the lost minutes each remedy at
 // each tower would win back. `households` has a number for each village.
 export fn compare_remedies(network: Network, seasons: [Season], households: [u32]) -> Comparison
-    fails BadPlan {
-  _ = network.mesh()
+    fails BadComparison {
+  check(network, seasons, households)
   var tally = Tally(network)
   for season in seasons { tally.add_season(network, season) }
   tally.report(households)

@@ -1,6 +1,6 @@
 // Adds up the lost minutes that each remedy at each tower would win back.
 
-import ./plan { Network, Season, Village }
+import ./plan { BadPlan, Network, Season, Village }
 import ./ranking { Standing, rank }
 import ./remedies { Remedy, Situation }
 import ./simulation { Simulation }
@@ -32,6 +32,35 @@ pub data Comparison {
   villages: List<VillageTotals>,
 }
 
+// Why remedies can't be compared.
+pub type BadComparison =
+  | bad_network(BadPlan)
+  | wrong_household_count(villages: Size, given: Size)
+  // The number is the season's position in its list.
+  | bad_season(season: Size, fault: BadPlan)
+
+pub BadComparison is Shown {
+  fn text(self) -> Text {
+    match self {
+      :bad_network(fault) => "{fault}"
+      :wrong_household_count(villages, given) => "households are given for {given.with_noun("village", "villages")}, but the network has {villages}"
+      :bad_season(season, fault) => "season {season}: {fault}"
+    }
+  }
+}
+
+// Checks everything before the first season is run, so that a refusal doesn't have to wait.
+pub fn check(network: Network, seasons: [Season], households: [u32]) fails BadComparison {
+  mesh = network.mesh() catch fault { fail :bad_network(fault) }
+  if households.size != network.villages.size {
+    fail :wrong_household_count(network.villages.size, households.size)
+  }
+
+  for id, season in seasons {
+    season.check_against(mesh, proof_only(network)) catch fault { fail :bad_season(id, fault) }
+  }
+}
+
 // The figures so far. Each remedy's are by tower and then by village.
 pub type Tally {
   power: List<List<Int>>,
@@ -47,7 +76,7 @@ pub fn Tally.new(network: Network) -> Tally {
 }
 
 pub fn Tally.add_season(edit self, network: Network, season: Season) {
-  var simulation = Simulation(network, season)
+  var simulation = Simulation(network, season) catch _ { panic("a faulty plan is refused first") }
   while simulation.minute < season.minutes {
     (now, damage) = simulation.step()
     @add_minute(Situation(simulation.mesh, now, damage), network.villages)

@@ -1,7 +1,7 @@
 // Small networks whose figures can be worked out by hand.
 
 import ../monsoon { compare_remedies, simulate_season }
-import ../src/comparison { Comparison, RemedyReport }
+import ../src/comparison { BadComparison, Comparison, RemedyReport }
 import ../src/ledger { Loss }
 import ../src/plan { Link, Network, Season, Tower, Village }
 import ../src/power { Battery, Power, Solar }
@@ -147,4 +147,49 @@ test "with no seasons, every figure is zero" {
   report = each(comparison.power, comparison.dishes, comparison.whole_relay)
   expect report.minutes_won == [[0, 0], [0, 0], [0, 0]] and report.ranking.is_empty()
   expect totals(comparison) == [(0, 0), (0, 0)]
+}
+
+test "a faulty network is refused, even with no seasons" {
+  seasons = List.filled(each(0, 2), season())
+  expect compare_remedies(Network { ..fork(), gateway: 3 }, seasons, [1, 1]) fails :bad_network(
+    :unknown_gateway
+  )
+  expect compare_remedies(Network { ..fork(), links: [] }, seasons, [1, 1]) fails :bad_network(
+    :isolated_village(0)
+  )
+}
+
+test "households that don't match the villages in number are refused" {
+  seasons = List.filled(each(0, 1), season())
+  expect compare_remedies(fork(), seasons, [1, 1, 1]) fails :wrong_household_count(2, 3)
+  expect compare_remedies(fork(), seasons, [1]) fails :wrong_household_count(2, 1)
+}
+
+test "the first faulty season is named, before any is run" {
+  endless = Season { ..season(), minutes: u32.max_value() }
+  no_tower = season([], [breaks(a, 5), breaks(3, 0)])
+  no_radio = season([], [breaks(a, 0, :radio(1))])
+  expect compare_remedies(fork(), [endless, season(), no_tower], [1, 1]) fails :bad_season(
+    2,
+    :breakdown_at_unknown_tower(1),
+  )
+  expect compare_remedies(fork(), [no_radio, no_tower], [1, 1]) fails :bad_season(
+    0,
+    :breakdown_of_unknown_radio(0),
+  )
+}
+
+test "a refusal says in words what's at fault" {
+  (fault, words) = each(
+    (BadComparison.bad_network(:link_to_itself(7)), "link 7 joins a tower to itself"),
+    (
+      BadComparison.wrong_household_count(2, 3),
+      "households are given for 3 villages, but the network has 2",
+    ),
+    (
+      BadComparison.bad_season(2, :breakdown_at_unknown_tower(1)),
+      "season 2: breakdown 1 is at a tower that doesn't exist",
+    ),
+  )
+  expect "{fault}" == words
 }

@@ -3,6 +3,7 @@
 import ./plan { BadPlan, Network, Season, Village }
 import ./ranking { Standing, rank }
 import ./remedies { Remedy, Situation }
+import ./routing { IslandId }
 import ./simulation { Simulation }
 
 // What one remedy would win back, at each tower in turn.
@@ -61,18 +62,22 @@ pub fn check(network: Network, seasons: [Season], households: [u32]) fails BadCo
   }
 }
 
-// The figures so far. Each remedy's are by tower and then by village.
+// The figures so far. The minutes that are won back are by tower and then by village.
+//
+// A whole relay wins all that power or dishes do, and those two never win the same minute. So each
+// minute is entered in just one of the three, which halves the work when every tower wins for every
+// village.
 pub type Tally {
   power: List<List<Int>>,
   dishes: List<List<Int>>,
-  whole_relay: List<List<Int>>,
+  only_whole_relay: List<List<Int>>,
   villages: List<VillageTotals>,
 }
 
 pub fn Tally.new(network: Network) -> Tally {
   zeros = List.filled(network.towers.size, List.filled(network.villages.size, 0))
   villages = List.filled(network.villages.size, VillageTotals {})
-  Tally { power: zeros, dishes: zeros, whole_relay: zeros, villages }
+  Tally { power: zeros, dishes: zeros, only_whole_relay: zeros, villages }
 }
 
 pub fn Tally.add_season(edit self, network: Network, season: Season) {
@@ -88,9 +93,24 @@ fn Tally.add_minute(edit self, situation: Situation, villages: [Village]) {
 
   residents = villages_by_island(situation, villages)
   var is_won = List.filled(residents.size, false)
-  add_wins(edit @power, edit is_won, :power, situation, residents)
-  add_wins(edit @dishes, edit is_won, :dishes, situation, residents)
-  add_wins(edit @whole_relay, edit is_won, :whole_relay, situation, residents)
+  var by_whole_relay = Set<IslandId>(), by_power = Set<IslandId>(), by_dishes = Set<IslandId>()
+  for tower in 0..residents.size {
+    situation.find_reconnected(:whole_relay, tower, edit by_whole_relay)
+    if by_whole_relay.is_empty() { continue }
+    situation.find_reconnected(:power, tower, edit by_power)
+    situation.find_reconnected(:dishes, tower, edit by_dishes)
+    for island in by_whole_relay {
+      is_won[island] = true
+      if by_power.has(island) {
+        add_one(edit @power[tower], residents[island])
+      } else if by_dishes.has(island) {
+        add_one(edit @dishes[tower], residents[island])
+      } else {
+        add_one(edit @only_whole_relay[tower], residents[island])
+      }
+    }
+  }
+
   for id, village in villages {
     if situation.is_served(village.tower) { continue }
     @villages[id].lost_minutes += 1
@@ -104,29 +124,25 @@ fn villages_by_island(situation: Situation, villages: [Village]) -> List<List<Si
   residents
 }
 
-// Tries one remedy at each tower, and marks the islands that it wins back.
-fn add_wins(
-  edit minutes_won: [List<Int>],
-  edit is_won: [Bool],
-  remedy: Remedy,
-  situation: Situation,
-  residents: [List<Size>],
-) {
-  for tower in 0..minutes_won.size {
-    edit by_village = minutes_won[tower]
-    for island in situation.reconnected_by(remedy, tower) {
-      is_won[island] = true
-      for village in residents[island] { by_village[village] += 1 }
-    }
-  }
+fn add_one(edit minutes: [Int], villages: [Size]) {
+  for village in villages { minutes[village] += 1 }
 }
 
-pub fn Tally.report(take self, households: [u32]) -> Comparison {
-  Tally { power, dishes, whole_relay, villages } = take self
+pub fn Tally.report(self, households: [u32]) -> Comparison {
+  whole_relay = List.filled_by(
+    @power.size,
+    tower => List.filled_by(
+      @villages.size,
+      village => @power[tower][village]
+        + @dishes[tower][village]
+        + @only_whole_relay[tower][village],
+    ),
+  )
+
   Comparison {
-    power: RemedyReport { ranking: rank(power, households), minutes_won: power },
-    dishes: RemedyReport { ranking: rank(dishes, households), minutes_won: dishes },
-    whole_relay: RemedyReport { ranking: rank(whole_relay, households), minutes_won: whole_relay },
-    villages,
+    power: RemedyReport { minutes_won: @power, ranking: rank(@power, households) },
+    dishes: RemedyReport { minutes_won: @dishes, ranking: rank(@dishes, households) },
+    whole_relay: RemedyReport { minutes_won: whole_relay, ranking: rank(whole_relay, households) },
+    villages: @villages,
   }
 }

@@ -33,18 +33,23 @@ pub fn Situation.is_served(self, tower: TowerId) -> Bool {
   @now.towers[@mesh.gateway] is :powered and @is_with_gateway(tower)
 }
 
-// Returns the islands that have no service, and would have it with `remedy` at `tower`. A remedy
-// only changes one tower and its links, so all that it can do is join that tower's island to its
-// neighbors'. Finding those takes no search, which makes it cheap to try every tower in every
-// minute.
-pub fn Situation.reconnected_by(self, remedy: Remedy, tower: TowerId) -> Set<IslandId> {
-  var reconnected = Set<IslandId>()
-  if not runs_with(remedy, @now.towers[tower]) { return reconnected }
+// Replaces `reconnected` with the islands that have no service, and would have it with `remedy` at
+// `tower`. A remedy only changes one tower and its links, so all that it can do is join that
+// tower's island to its neighbors'. Finding those takes no search and, as the set is reused, no
+// allocation, which makes it cheap to try every tower in every minute.
+pub fn Situation.find_reconnected(
+  self,
+  remedy: Remedy,
+  tower: TowerId,
+  edit reconnected: Set<IslandId>,
+) {
+  reconnected.clear()
+  if not runs_with(remedy, @now.towers[tower]) { return }
 
   links = @mesh.links_at[tower]
   reaches_gateway = @is_with_gateway(tower)
     or links.any(link => @hop(remedy, tower, link) is some(far) and @is_with_gateway(far))
-  if not reaches_gateway { return reconnected }
+  if not reaches_gateway { return }
 
   if not @is_served(tower) { reconnected.add(@islands[tower]) }
   for link in links {
@@ -52,8 +57,6 @@ pub fn Situation.reconnected_by(self, remedy: Remedy, tower: TowerId) -> Set<Isl
       reconnected.add(@islands[far])
     }
   }
-
-  reconnected
 }
 
 // Returns the tower at a link's far end, if it's powered and the link would work with `remedy`.

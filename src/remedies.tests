@@ -9,7 +9,9 @@ fn on_line(
 ) -> List<IslandId> {
   mesh = Mesh(3, [Ends { from: 0, to: 1 }, Ends { from: 2, to: 1 }], 0, 100)
   now = Conditions { towers, links }
-  Situation(mesh, now, damage).reconnected_by(remedy, 1).keys().sorted()
+  var found = Set<IslandId>()
+  Situation(mesh, now, damage).find_reconnected(remedy, 1, edit found)
+  found.keys().sorted()
 }
 
 test "only the right remedy brings back a tower, and what's behind it" {

@@ -2,18 +2,21 @@
 // the geometry of the sky and the formula for fade with the library, so that one slip can't be in
 // both.
 
-import ../monsoon { simulate_season }
+import ../monsoon { compare_remedies, simulate_season }
 import ../src/chains { Wire, best_by_trying_all }
+import ../src/comparison { VillageTotals }
 import ../src/equipment { LinkReport, TowerReport }
 import ../src/ledger { Loss, Outage, VillageReport }
-import ../src/plan { Network, Season, Tower, Village }
+import ../src/plan { Link, Network, Season, Tower, Village }
 import ../src/radio { Radio }
+import ../src/ranking { Standing }
+import ../src/remedies { Remedy }
 import ../src/repairs { Breakdown, Part, RepairReport }
 import ../src/routing { LinkState, Service, TowerState }
 import ../src/simulation { Report }
 import ../src/trails { Trail }
 import ../src/weather { Sky }
-import ./worlds { random_world }
+import ./worlds { random_seasons, random_world }
 
 // Returns whether the trail is open, for each minute.
 fn openings(trail: Trail, skies: [Sky]) -> List<Bool> {
@@ -190,6 +193,60 @@ fn plain_report(network: Network, season: Season) -> Report {
   Report { villages, towers, links, repairs }
 }
 
+// Returns whether each village has service in each minute, by minute and then by village. The
+// repairs are those of the season as it was, whatever the remedy.
+fn service_with(network: Network, season: Season, remedy: (Remedy, Int)?) -> List<List<Bool>> {
+  storms = season.storms.sorted_by(storm => storm.start)
+  skies = List.filled_by(season.minutes, minute => Sky(storms, season.daylight, minute))
+  repairs = repair(network.towers, season, skies)
+  towers = List.filled_by(network.towers.size, id => {
+    is_broken = breakages(season, repairs, b => b.tower == id and b.part is :whole_tower)
+    run_tower(network.towers[id], skies, is_broken).0.map(state => {
+      runs = remedy == (:whole_relay, id) or (remedy == (:power, id) and state is :flat)
+      if runs { TowerState.powered } else { state }
+    })
+  })
+
+  wires = List.filled_by(network.links.size, id => {
+    Link { from, to, radio } = network.links[id]
+    is_broken = breakages(
+      season,
+      repairs,
+      b => b.part == Part.radio(id) and remedy != (:whole_relay, Int(b.tower)),
+    )
+    never_fades = remedy is some((:dishes | :whole_relay, at)) and (at == from or at == to)
+    List.filled_by(skies.size, minute => {
+      rain = skies[minute].rain_along(network.towers[from].place, network.towers[to].place)
+      fade_db = if never_fades { 0.0 } else { radio.fade_db(rain) }
+      Wire { from, to, state: if is_broken[minute] { :broken } else { fastest(radio, fade_db) } }
+    })
+  })
+
+  List.filled_by(skies.size, minute => {
+    services = best_by_trying_all(
+      towers.map(states => states[minute]),
+      wires.map(wire => wire[minute]),
+      network.gateway,
+      network.uplink_mbps,
+    )
+    network.villages.map(village => services[village.tower] is :served(_))
+  })
+}
+
+fn plain_ranking(minutes_won: [List<Int>], households: [u32]) -> List<Standing> {
+  var standings =
+    List.filled_by(minutes_won.size, tower => Standing { tower, household_minutes: 0 })
+  for tower, by_village in minutes_won {
+    for village, minutes in by_village {
+      standings[tower].household_minutes += minutes * households[village]
+    }
+  }
+
+  standings
+    .filter(standing => standing.household_minutes != 0)
+    .sorted_by(standing => (-standing.household_minutes, standing.tower))
+}
+
 fn expect_agreement(seed: Int, minutes: u32) {
   (network, season) = random_world(seed, minutes)
   (report, plain) = (simulate_season(network, season), plain_report(network, season))
@@ -203,6 +260,56 @@ test "a short season agrees with the plain model" (seed: Int) { expect_agreement
 
 test "a season that runs into a second day agrees with the plain model" {
   expect_agreement(each(0..8), 1700)
+}
+
+type FewHouseholds = u32 where it <= 3
+
+test "what's won back agrees with trying every remedy in every minute" (
+  seed: Int,
+  households: [FewHouseholds; 4],
+) {
+  (network, seasons) = random_seasons(seed)
+  comparison = compare_remedies(network, seasons, households)
+  before = seasons.flat_map(season => service_with(network, season, none))
+  var is_beyond = before.map(minute => minute.map(is_served => not is_served))
+  for (remedy, report) in [
+    (Remedy.power, comparison.power),
+    (Remedy.dishes, comparison.dishes),
+    (Remedy.whole_relay, comparison.whole_relay),
+  ] {
+    var won = List.filled(network.towers.size, List.filled(4, 0))
+    for tower in 0..network.towers.size {
+      for minute, after in seasons.flat_map(
+        season => service_with(network, season, (remedy, tower))
+      ) {
+        for village in 0..4 {
+          if before[minute][village] or not after[village] { continue }
+          won[tower][village] += 1
+          is_beyond[minute][village] = false
+        }
+      }
+    }
+
+    expect report.minutes_won == won
+    expect report.ranking == plain_ranking(won, households)
+  }
+
+  expect comparison.villages == List.filled_by(4, village => VillageTotals {
+    lost_minutes: before.count(minute => not minute[village]),
+    beyond_one_relay_minutes: is_beyond.count(minute => minute[village]),
+  })
+}
+
+test "the random seasons have minutes that each remedy wins, and some that none does" {
+  comparisons = List.filled_by(20, seed => {
+    (network, seasons) = random_seasons(seed)
+    compare_remedies(network, seasons, [1; 4])
+  })
+
+  expect comparisons.count(found => not found.power.ranking.is_empty()) >= 10
+  expect comparisons.count(found => not found.dishes.ranking.is_empty()) >= 10
+  expect comparisons.count(found => found.whole_relay.ranking.size > 1) >= 10
+  expect comparisons.count(found => found.villages.any(v => v.beyond_one_relay_minutes > 0)) >= 10
 }
 
 // Without this, a change to the worlds could leave the two agreeing that nothing happens.

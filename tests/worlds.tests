@@ -103,16 +103,25 @@ fn breakdown(edit rng: Rng, links: [Link], minutes: u32) -> Breakdown {
   }
 }
 
+fn season(edit rng: Rng, links: [Link], minutes: u32) -> Season {
+  Season {
+    minutes,
+    daylight: Daylight { sunrise: 10 * up_to(edit rng, 3), sunset: 150 + 10 * up_to(edit rng, 7) },
+    storms: List.filled_by(rng.below(16), _ => storm(edit rng, minutes)),
+    breakdowns: List.filled_by(rng.below(12), _ => breakdown(edit rng, links, minutes)),
+  }
+}
+
 // Returns a plan that's valid.
 pub fn random_world(seed: Int, minutes: u32) -> (Network, Season) {
   var rng = random.new(seed)
   world = network(edit rng)
-  season = Season {
-    minutes,
-    daylight: Daylight { sunrise: 10 * up_to(edit rng, 3), sunset: 150 + 10 * up_to(edit rng, 7) },
-    storms: List.filled_by(rng.below(16), _ => storm(edit rng, minutes)),
-    breakdowns: List.filled_by(rng.below(12), _ => breakdown(edit rng, world.links, minutes)),
-  }
+  (world, season(edit rng, world.links, minutes))
+}
 
-  (world, season)
+// Returns a network, and two seasons of different lengths that are valid for it.
+pub fn random_seasons(seed: Int) -> (Network, List<Season>) {
+  var rng = random.new(seed)
+  world = network(edit rng)
+  (world, [season(edit rng, world.links, 150), season(edit rng, world.links, 50)])
 }

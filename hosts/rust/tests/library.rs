@@ -1,5 +1,6 @@
 //! What a Rust caller sees of the library: its results, its refusals and its extremes.
 
+use std::time::{Duration, Instant};
 use stet_monsoon::*;
 
 fn point(east_m: i32) -> Point {
@@ -181,5 +182,87 @@ fn two_hundred_towers_go_through_a_whole_monsoon() {
     for (links_to_gateway, village) in report.villages.iter().enumerate() {
         assert_eq!(village.lost_minutes, links_to_gateway as i64 * 25 * 30);
         assert_eq!(village.losses.len(), links_to_gateway);
+    }
+}
+
+#[test]
+fn a_comparison_names_the_season_at_fault() {
+    let mut seasons = vec![season(1, vec![]); 3];
+    let breakdown = Breakdown { minute: 0, tower: 3, part: Part::WholeTower, work_minutes: 1 };
+    seasons[2].breakdowns.push(breakdown);
+    let error = compare_remedies(&chain(3), &seasons, &[1; 3]).unwrap_err();
+    assert!(matches!(
+        error,
+        stet::Error::Failed(BadComparison::BadSeason {
+            season: 2,
+            fault: BadPlan::BreakdownAtUnknownTower(0)
+        })
+    ));
+    assert_eq!(error.to_string(), "season 2: breakdown 0 is at a tower that doesn't exist");
+
+    seasons[1].daylight.sunset = 1441;
+    match compare_remedies(&chain(3), &seasons, &[1; 3]) {
+        Err(stet::Error::Call(error)) => {
+            assert_eq!(error.kind, stet::ErrorKind::InvalidArgument);
+            assert!(error.to_string().contains("seasons[1]"), "{error}");
+        }
+        other => panic!("expected a rejection, and got {other:?}"),
+    }
+}
+
+#[test]
+fn two_hundred_towers_are_compared_over_a_whole_monsoon() {
+    // Each of the 199 links goes down 25 times, and no two at once. Dishes at either end clear it.
+    let storms = (0..199 * 25).map(|n| cloudburst(n % 199, n * 34)).collect();
+    let found = compare_remedies(&chain(200), &[season(120, storms)], &[u32::MAX; 200]).unwrap();
+    for (tower, by_village) in found.dishes.minutes_won.iter().enumerate() {
+        for (village, &minutes) in by_village.iter().enumerate() {
+            let links_cleared =
+                i64::from(0 < tower && tower <= village) + i64::from(tower < village);
+            assert_eq!(minutes, links_cleared * 25 * 30);
+        }
+    }
+    let household_minutes = (199 + 198) * 25 * 30 * i128::from(u32::MAX);
+    assert_eq!(found.dishes.ranking[0], Standing { tower: 1, household_minutes });
+    assert_eq!(found.whole_relay, found.dishes);
+    assert_eq!(found.power.ranking, []);
+}
+
+/// Returns how many times longer comparing takes than simulating. Each is timed in short turns, and
+/// the fastest turn counts, so that a busy machine doesn't decide it.
+fn slowdown(network: &Network, season: &Season) -> f64 {
+    let (mut simulating, mut comparing) = (Duration::MAX, Duration::MAX);
+    for _ in 0..40 {
+        let start = Instant::now();
+        simulate_season(network, season).unwrap();
+        simulating = simulating.min(start.elapsed());
+
+        let start = Instant::now();
+        compare_remedies(network, std::slice::from_ref(season), &[1; 200]).unwrap();
+        comparing = comparing.min(start.elapsed());
+    }
+    comparing.as_secs_f64() / simulating.as_secs_f64()
+}
+
+#[test]
+#[ignore = "it needs a quiet machine, so slow/speed.sh runs it"]
+fn comparing_takes_at_most_three_times_as_long_as_simulating() {
+    // Every relay has a tiny battery, so that different ones are flat in almost every minute.
+    let mut line = chain(200);
+    line.towers[0].power = Power::Mains;
+    for (id, tower) in line.towers.iter_mut().enumerate().skip(1) {
+        let battery = Battery { capacity_wh: 10, cutoff_wh: 0, recovery_wh: 1, initial_wh: 0 };
+        tower.power =
+            Power::Solar(Solar { panel_watts: 200 + id as u32, load_watts: 400, battery });
+    }
+    let mut star = line.clone();
+    star.links.iter_mut().for_each(|link| link.from = 0);
+    let wheel = Network { links: [&line.links[1..], &star.links].concat(), ..line.clone() };
+
+    let day = Season { daylight: Daylight { sunrise: 0, sunset: 1440 }, ..season(1, vec![]) };
+    for (shape, network) in [("line", line), ("star", star), ("wheel", wheel)] {
+        let times = slowdown(&network, &day);
+        println!("a {shape} took {times:.1} times as long");
+        assert!(times <= 3.0);
     }
 }

@@ -21,6 +21,9 @@ pub const VILLAGES: [(&str, usize); 5] = [
     ("Tatopani", KHARKA),
 ];
 
+/// How many households each of those villages has.
+pub const HOUSEHOLDS: [u32; 5] = [180, 95, 420, 60, 25];
+
 pub fn km(east: i32, north: i32) -> Point {
     Point { east_m: east * 1000, north_m: north * 1000 }
 }

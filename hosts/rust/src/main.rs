@@ -5,7 +5,7 @@ mod upgrades;
 mod weather;
 
 use std::error::Error;
-use stet_monsoon::{simulate_season, Network, Season};
+use stet_monsoon::{compare_remedies, simulate_season, Network, Season};
 
 const BUDGET_RUPEES: u32 = 150_000;
 const MONSOONS: u64 = 5;
@@ -15,6 +15,7 @@ fn main() -> Result<(), Box<dyn Error>> {
     let seasons: Vec<Season> =
         (1..=MONSOONS).map(|seed| weather::monsoon(&network, seed)).collect();
     print_losses(&network, &seasons[0])?;
+    print_remedies(&network, &seasons)?;
     print_upgrades(&network, &seasons)
 }
 
@@ -31,6 +32,33 @@ fn print_losses(network: &Network, season: &Season) -> Result<(), Box<dyn Error>
         for loss in &village.losses {
             println!("{:8.1} h  {}", hours(loss.minutes), district::describe(network, &loss.cause));
         }
+    }
+    Ok(())
+}
+
+fn print_remedies(network: &Network, seasons: &[Season]) -> Result<(), Box<dyn Error>> {
+    let comparison = compare_remedies(network, seasons, &district::HOUSEHOLDS)?;
+    println!(
+        "\nHousehold-hours that one remedy would win back, over all {} monsoons",
+        seasons.len()
+    );
+    println!("Remedies may win the same hours, so these can't be added.");
+    for (remedy, report) in [
+        ("Power", &comparison.power),
+        ("Dishes", &comparison.dishes),
+        ("Whole relay", &comparison.whole_relay),
+    ] {
+        println!("\n{remedy}");
+        for standing in &report.ranking {
+            let won = standing.household_minutes as f64 / 60.0;
+            println!("{won:8.0} h  {}", district::TOWER_NAMES[standing.tower]);
+        }
+    }
+
+    println!("\nHours beyond one relay, over all {} monsoons\n", seasons.len());
+    for ((name, _), village) in district::VILLAGES.iter().zip(&comparison.villages) {
+        let (beyond, lost) = (hours(village.beyond_one_relay_minutes), hours(village.lost_minutes));
+        println!("{beyond:8.1} h  {name}, of {lost:.1} h without service");
     }
     Ok(())
 }
@@ -54,7 +82,29 @@ fn print_upgrades(network: &Network, seasons: &[Season]) -> Result<(), Box<dyn E
 #[cfg(test)]
 mod tests {
     use super::*;
-    use stet_monsoon::Cause;
+    use district::{CHAUTARA, DEURALI, KOT_DANDA, THULO_LEKH};
+    use stet_monsoon::{Cause, RemedyReport};
+
+    fn ranking(report: &RemedyReport) -> Vec<(usize, i128)> {
+        report.ranking.iter().map(|standing| (standing.tower, standing.household_minutes)).collect()
+    }
+
+    #[test]
+    fn power_wins_most_at_thulo_lekh_though_deurali_is_blamed_most() {
+        let network = district::network();
+        let found = compare_remedies(&network, &[weather::monsoon(&network, 1)], &[1; 5]).unwrap();
+        assert_eq!(
+            ranking(&found.power),
+            [(THULO_LEKH, 12_261), (CHAUTARA, 11_462), (DEURALI, 8714), (KOT_DANDA, 6333)]
+        );
+        assert_eq!(ranking(&found.dishes)[0], (THULO_LEKH, 492));
+        assert_eq!(ranking(&found.whole_relay)[0], (CHAUTARA, 14_103));
+
+        let lost: i64 = found.villages.iter().map(|village| village.lost_minutes).sum();
+        let beyond: i64 =
+            found.villages.iter().map(|village| village.beyond_one_relay_minutes).sum();
+        assert_eq!((lost, beyond), (80_478, 32_679));
+    }
 
     #[test]
     fn nothing_is_blamed_for_longer_than_it_was_down() {

@@ -64,16 +64,16 @@ fn print_remedies(network: &Network, seasons: &[Season]) -> Result<(), Box<dyn E
 }
 
 fn print_upgrades(network: &Network, seasons: &[Season]) -> Result<(), Box<dyn Error>> {
-    let ranking = upgrades::rank(network, seasons, BUDGET_RUPEES)?;
+    let ranking = upgrades::rank(network, seasons, &district::HOUSEHOLDS, BUDGET_RUPEES)?;
     let Some((best, _)) = ranking.first() else {
         println!("\nNo upgrade within the budget would help.");
         return Ok(());
     };
 
-    println!("\nVillage-hours saved in a monsoon, averaged over {}\n", seasons.len());
+    println!("\nHousehold-hours saved in a monsoon, averaged over {}\n", seasons.len());
     for &(upgrade, minutes) in &ranking {
         let saved = hours(minutes) / seasons.len() as f64;
-        println!("{saved:8.1} h  Rs {:6}  {}", upgrade.rupees(), upgrade.describe());
+        println!("{saved:8.0} h  Rs {:6}  {}", upgrade.rupees(), upgrade.describe());
     }
     println!("\nBest for a budget of Rs {BUDGET_RUPEES}: {}", best.describe());
     Ok(())

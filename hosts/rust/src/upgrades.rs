@@ -57,23 +57,30 @@ impl Upgrade {
     }
 }
 
-fn lost_minutes(network: &Network, seasons: &[Season]) -> Result<i64, stet::Error<BadPlan>> {
+fn lost_household_minutes(
+    network: &Network,
+    seasons: &[Season],
+    households: &[u32],
+) -> Result<i64, stet::Error<BadPlan>> {
     let mut total = 0;
     for season in seasons {
         let report = simulate_season(network, season)?;
-        total += report.villages.iter().map(|village| village.lost_minutes).sum::<i64>();
+        for (id, village) in report.villages.iter().enumerate() {
+            total += village.lost_minutes * i64::from(households[id]);
+        }
     }
     Ok(total)
 }
 
-/// Returns each affordable upgrade that helps, best first, with the village-minutes that it saves over
-/// all the seasons. Each one is simulated, since the blame doesn't say what else was down.
+/// Returns each affordable upgrade that helps, best first, with the household-minutes that it saves
+/// over all the seasons. Each one is simulated, since it may fall short of a remedy.
 pub fn rank(
     network: &Network,
     seasons: &[Season],
+    households: &[u32],
     budget_rupees: u32,
 ) -> Result<Vec<(Upgrade, i64)>, stet::Error<BadPlan>> {
-    let baseline = lost_minutes(network, seasons)?;
+    let baseline = lost_household_minutes(network, seasons, households)?;
     let mut ranking = Vec::new();
     for tower in 0..network.towers.len() {
         for work in [Work::Panels, Work::Battery, Work::Dishes] {
@@ -82,7 +89,7 @@ pub fn rank(
                 continue;
             }
             let Some(improved) = upgrade.apply(network) else { continue };
-            let saved = baseline - lost_minutes(&improved, seasons)?;
+            let saved = baseline - lost_household_minutes(&improved, seasons, households)?;
             if saved > 0 {
                 ranking.push((upgrade, saved));
             }
@@ -95,8 +102,10 @@ pub fn rank(
 #[cfg(test)]
 mod tests {
     use super::*;
-    use crate::district::{self, km, KHARKA, THULO_LEKH};
+    use crate::district::{self, km, CHAUTARA, KHARKA, THULO_LEKH};
     use stet_monsoon::{Daylight, Storm};
+
+    const ONE_EACH: [u32; 5] = [1; 5];
 
     fn two_days(storms: Vec<Storm>) -> [Season; 1] {
         let daylight = Daylight { sunrise: 360, sunset: 1080 };
@@ -118,7 +127,7 @@ mod tests {
 
     #[test]
     fn nothing_is_worth_buying_for_fine_weather() {
-        assert_eq!(rank(&district::network(), &two_days(vec![]), u32::MAX).unwrap(), []);
+        assert_eq!(rank(&district::network(), &two_days(vec![]), &ONE_EACH, u32::MAX).unwrap(), []);
     }
 
     #[test]
@@ -127,10 +136,10 @@ mod tests {
         let seasons = two_days(vec![darkness_over_thulo_lekh()]);
         let battery = Upgrade { tower: THULO_LEKH, work: Work::Battery };
         assert_eq!(
-            rank(&district::network(), &seasons, 140_000).unwrap(),
+            rank(&district::network(), &seasons, &ONE_EACH, 140_000).unwrap(),
             [(battery, 2 * (2880 - 1645))]
         );
-        assert_eq!(rank(&district::network(), &seasons, 139_999).unwrap(), []);
+        assert_eq!(rank(&district::network(), &seasons, &ONE_EACH, 139_999).unwrap(), []);
     }
 
     #[test]
@@ -139,12 +148,25 @@ mod tests {
         // 400 in this light, so they just delay its shutdown. A larger battery prevents it.
         let gloom = Storm { shade_percent: 95, ..darkness_over_thulo_lekh() };
         let (network, seasons) = (district::network(), two_days(vec![gloom]));
-        let ranking = rank(&network, &seasons, u32::MAX).unwrap();
+        let ranking = rank(&network, &seasons, &ONE_EACH, u32::MAX).unwrap();
         let [(best, most), (second, less)] = ranking[..] else { panic!("got {ranking:?}") };
         assert_eq!(best, Upgrade { tower: THULO_LEKH, work: Work::Battery });
         assert_eq!(second, Upgrade { tower: THULO_LEKH, work: Work::Panels });
-        assert_eq!(most, lost_minutes(&network, &seasons).unwrap());
+        assert_eq!(most, lost_household_minutes(&network, &seasons, &ONE_EACH).unwrap());
         assert!(less < most);
+    }
+
+    #[test]
+    fn a_market_town_outweighs_two_hamlets() {
+        // Chautara's 1,440 Wh last 2,468 whole minutes. Thulo Lekh is dark for longer, and serves
+        // the last two villages.
+        let dark_town = Storm { from: km(11, 4), to: km(11, 4), ..darkness_over_thulo_lekh() };
+        let seasons = two_days(vec![darkness_over_thulo_lekh(), dark_town]);
+        let battery = |tower| Upgrade { tower, work: Work::Battery };
+        assert_eq!(
+            rank(&district::network(), &seasons, &[0, 0, 100, 7, 3], 140_000).unwrap(),
+            [(battery(CHAUTARA), 100 * (2880 - 2468)), (battery(THULO_LEKH), 10 * (2880 - 1645))]
+        );
     }
 
     #[test]
@@ -159,7 +181,7 @@ mod tests {
             ..darkness_over_thulo_lekh()
         };
         assert_eq!(
-            rank(&district::network(), &two_days(vec![rain]), u32::MAX).unwrap(),
+            rank(&district::network(), &two_days(vec![rain]), &ONE_EACH, u32::MAX).unwrap(),
             [THULO_LEKH, KHARKA].map(|tower| (Upgrade { tower, work: Work::Dishes }, 60))
         );
     }

@@ -74,6 +74,11 @@ pub fn Damage.is_far_radio_broken(self, link: LinkId, tower: TowerId) -> Bool {
 pub spec fn Damage.is_of(self, repairs: Repairs) -> Bool {
   (every tower: TowerId { @towers.has(tower) == repairs.is_tower_broken(tower) })
     and (every link: LinkId { @links.has(link) == repairs.is_link_broken(link) })
+    and (every link: LinkId {
+      every tower: TowerId {
+        @is_far_radio_broken(link, tower) == repairs.is_far_radio_broken(link, tower)
+      }
+    })
 }
 
 // Passes one minute, and returns what was broken during it.
@@ -151,6 +156,14 @@ fn damage_from(jobs: [Job], breakdowns: [Breakdown]) -> Damage {
 
   claim every link: LinkId {
     result.links.has(link) == any job in jobs { breakdowns[job.id].part == :radio(link) }
+  }
+
+  claim every link: LinkId {
+    every tower: TowerId {
+      result.is_far_radio_broken(link, tower) == any job in jobs {
+        breakdowns[job.id].part == :radio(link) and job.tower != tower
+      }
+    }
   }
 
   var damage = Damage {}

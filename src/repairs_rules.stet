@@ -40,6 +40,16 @@ pub spec fn Repairs.is_link_broken(self, link: Int) -> Bool {
   }
 }
 
+// Says that one of a link's radios is broken, other than the one at `tower`.
+pub spec fn Repairs.is_far_radio_broken(self, link: Int, tower: Int) -> Bool {
+  any id, breakdown in @breakdowns {
+    @is_waiting(id)
+      and breakdown.part is :radio(broken)
+      and broken == link
+      and breakdown.tower != tower
+  }
+}
+
 // **Safe trails.** Nobody walks a closed trail, and nothing is repaired from afar or faster than
 // the clock.
 spec fn Repairs.is_safe_after(self, before: Repairs, trails: [Access]) -> Bool {

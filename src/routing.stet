@@ -1,6 +1,6 @@
 // Finds the best chain from the gateway to each tower, and what to blame if that chain is down.
 
-part routing_blame, routing_islands, routing_proof, routing_termination
+part routing_blame, routing_islands, routing_islands_proof, routing_proof, routing_termination
 
 // A position in the network's list of towers.
 pub type TowerId = Size

@@ -1,7 +1,12 @@
 // The ways to improve one relay, and what each of them would reconnect during one minute.
 
+part remedies_rules, remedies_proof
+
 import ./repairs { Damage }
-import ./routing { Conditions, IslandId, LinkId, Mesh, TowerId, TowerState }
+import ./routing {
+  Conditions, IslandId, LinkId, LinkState, Mesh, TowerId, TowerState, one_tower_joins_islands,
+  only_the_gateways_island_is_served,
+}
 
 pub type Remedy = power | dishes | whole_relay
 
@@ -20,8 +25,15 @@ pub type Situation {
   pub readonly damage: read Damage,
   pub readonly islands: List<IslandId>,
 }
+  claim @mesh.is_split_into(@now, @islands)
+
+pub spec fn Situation.wins(self, remedy: Remedy, tower: Int, at: Int) -> Bool {
+  remedy.wins(tower, at, @mesh, @now, @damage)
+}
 
 pub fn Situation.new(mesh: Mesh, now: Conditions, damage: Damage) -> Situation {
+  claim result.mesh == mesh and result.now == now and identical(result.damage, damage)
+
   Situation { mesh, now, damage, islands: mesh.islands(now) }
 }
 
@@ -30,6 +42,10 @@ fn Situation.is_with_gateway(self, tower: TowerId) -> Bool {
 }
 
 pub fn Situation.is_served(self, tower: TowerId) -> Bool {
+  require tower < @islands.size
+  claim result == @mesh.has_chain(@now, tower)
+
+  proof only_the_gateways_island_is_served(@mesh, @now, @islands, tower)
   @now.towers[@mesh.gateway] is :powered and @is_with_gateway(tower)
 }
 
@@ -43,6 +59,20 @@ pub fn Situation.find_reconnected(
   tower: TowerId,
   edit reconnected: Set<IslandId>,
 ) {
+  require tower < @islands.size
+  claim every island in reconnected { island < @islands.size }
+  claim every at, island in @islands { reconnected.has(island) == @wins(remedy, tower, at) }
+
+  prove every at, island in @islands {
+    @wins(remedy, tower, at)
+      == (not @is_served(at)
+        and runs_with(remedy, @now.towers[tower])
+        and @touches(remedy, tower, @mesh.links_at[tower], @islands[@mesh.gateway])
+        and @touches(remedy, tower, @mesh.links_at[tower], island))
+  } by {
+    remedy_joins_islands(self, remedy, tower, at)
+  }
+
   reconnected.clear()
   if not runs_with(remedy, @now.towers[tower]) { return }
 
@@ -52,7 +82,13 @@ pub fn Situation.find_reconnected(
   if not reaches_gateway { return }
 
   if not @is_served(tower) { reconnected.add(@islands[tower]) }
-  for link in links {
+  for done, link in links {
+    invariant every island in reconnected { island < @islands.size }
+    invariant every at, island in @islands {
+      reconnected.has(island)
+        == (not @is_served(at) and @touches(remedy, tower, links[..done], island))
+    }
+
     if @hop(remedy, tower, link) is some(far) and not @is_served(far) {
       reconnected.add(@islands[far])
     }

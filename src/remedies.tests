@@ -1,4 +1,4 @@
-import ./routing { Ends, LinkState }
+import ./routing { Ends }
 
 // Returns the islands that a remedy at tower 1 reconnects, on the line 0 - 1 - 2.
 fn on_line(

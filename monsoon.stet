@@ -2,7 +2,7 @@
 // without service, traced to the tower or link responsible, and what improving one relay would
 // win back.
 
-import ./src/comparison { BadComparison, Comparison, Tally, check }
+import ./src/comparison { BadComparison, Comparison, Record, Tally, check }
 import ./src/history { History }
 import ./src/plan { BadPlan, Network, Season }
 import ./src/simulation { Report, Simulation }
@@ -43,8 +43,33 @@ export fn simulate_season(network: Network, season: Season) -> Report fails BadP
 // each tower would win back. `households` has a number for each village.
 export fn compare_remedies(network: Network, seasons: [Season], households: [u32]) -> Comparison
     fails BadComparison {
+  // The figures count the minutes of each season's history, by the rules in remedies_rules.stet.
+  claim if succeeds {
+    any record: Record {
+      record.is_of(network, seasons) and record.is_told_by(result, network)
+    }
+  }
+
+  // A call is refused exactly when it has a fault, and the refusal names one.
+  claim if fails BadComparison(fault) { fault.is_true_of(network, seasons, households) }
+  claim if succeeds {
+    every fault: BadComparison { not fault.is_true_of(network, seasons, households) }
+  }
+
+  claim terminates
+
   check(network, seasons, households)
+  prove every id, village in network.villages { village.tower < network.towers.size } by {
+    prove not BadComparison.bad_network(:village_at_unknown_tower(id))
+      .is_true_of(network, seasons, households)
+  }
+
   var tally = Tally(network)
-  for season in seasons { tally.add_season(network, season) }
-  tally.report(households)
+  for done, season in seasons {
+    invariant tally.tells_record(network) and tally.record.is_of(network, seasons[..done])
+
+    tally.add_season(network, season)
+  }
+
+  tally.report(households, proof_only(network))
 }

@@ -26,6 +26,15 @@ pub spec fn History.is_of(self, network: Network, season: Season) -> Bool {
     and (every at, minute in @minutes { minute.follows(@state_at(at), network, season, u32(at)) })
 }
 
+// Says that this is the history `before`, and then a minute with these conditions and this damage.
+pub spec fn History.has_one_more(self, before: History, now: Conditions, damage: Damage) -> Bool {
+  @mesh == before.mesh
+    and @minutes.last() is some(latest)
+    and identical(@minutes, before.minutes + [latest])
+    and latest.conditions == now
+    and identical(latest.damage, damage)
+}
+
 // How things stand between two minutes. The lists have an item for each tower.
 pub spec data State { trails: List<Access>, repairs: Repairs, supplies: List<Supply> }
 

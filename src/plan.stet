@@ -83,7 +83,7 @@ pub spec fn BadPlan.is_true_of(self, network: Network, season: Season) -> Bool {
   }
 }
 
-spec fn Network.has_fault(self, fault: BadPlan) -> Bool {
+pub spec fn Network.has_fault(self, fault: BadPlan) -> Bool {
   match fault {
     :unknown_gateway => @gateway >= @towers.size
     :link_to_unknown_tower(id) =>

@@ -32,6 +32,7 @@ pub spec fn Situation.wins(self, remedy: Remedy, tower: Int, at: Int) -> Bool {
 }
 
 pub fn Situation.new(mesh: Mesh, now: Conditions, damage: Damage) -> Situation {
+  require now.towers.size == mesh.links_at.size, now.links.size == mesh.links.size
   claim result.mesh == mesh and result.now == now and identical(result.damage, damage)
 
   Situation { mesh, now, damage, islands: mesh.islands(now) }

@@ -51,12 +51,15 @@ proof fn hops_are_live(situation: Situation, remedy: Remedy, tower: TowerId, isl
 }
 
 // A whole relay wins all that power or dishes do, and those two never both win.
-pub proof fn remedies_nest(situation: Situation, tower: TowerId, at: TowerId) {
-  require tower < situation.islands.size, at < situation.islands.size
-  claim Int(situation.wins(:power, tower, at)) + Int(situation.wins(:dishes, tower, at))
-    <= Int(situation.wins(:whole_relay, tower, at))
-
-  remedy_joins_islands(situation, :power, tower, at)
-  remedy_joins_islands(situation, :dishes, tower, at)
-  remedy_joins_islands(situation, :whole_relay, tower, at)
+pub proof fn remedies_nest(situation: Situation) {
+  claim every tower in 0..situation.islands.size {
+    every at in 0..situation.islands.size {
+      Int(situation.wins(:power, tower, at)) + Int(situation.wins(:dishes, tower, at))
+        <= Int(situation.wins(:whole_relay, tower, at))
+    }
+  } by {
+    remedy_joins_islands(situation, :power, tower, at)
+    remedy_joins_islands(situation, :dishes, tower, at)
+    remedy_joins_islands(situation, :whole_relay, tower, at)
+  }
 }

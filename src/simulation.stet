@@ -95,6 +95,7 @@ pub fn Simulation.new(network: Network, season: Season) -> Simulation fails BadP
 pub fn Simulation.step(edit self) -> (Conditions, Damage) {
   proved require @minute < @season.minutes
   claim @minute == old @minute + 1 and identical(@network, old @network) and @season == old @season
+  claim @history.has_one_more(old @history, result.0, result.1) and @mesh == @history.mesh
 
   sky = @forecast.next()
   soak_trails(edit @trails, @network, sky, @minute)

@@ -50,6 +50,8 @@ export fn compare_remedies(network: Network, seasons: [Season], households: [u32
     }
   }
 
+  claim if succeeds { result.is_ranked_by(households) }
+
   // A call is refused exactly when it has a fault, and the refusal names one.
   claim if fails BadComparison(fault) { fault.is_true_of(network, seasons, households) }
   claim if succeeds {

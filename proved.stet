@@ -2,9 +2,11 @@
 // that keeps the rules of each minute, and these say what follows for every such history. They're
 // worded apart from those rules, so that a slip in a rule would show here.
 
+import ./src/comparison { Record }
 import ./src/history { History, harvest_at }
 import ./src/plan { Network, Season, Tower }
 import ./src/power { Solar }
+import ./src/remedies { Remedy }
 import ./src/trails { Crossing }
 
 spec fn runs(history: History, tower: Int, minute: Int) -> Bool {
@@ -196,4 +198,20 @@ pub proof fn panels_need_the_sun(tower: Tower, solar: Solar, season: Season, min
   spec made = harvest_at(tower, season.sky_at(minute))
   claim 0 <= made <= solar.panel_watts * 60
   claim season.daylight.sunrise <= minute % 1440 < season.daylight.sunset or made == 0
+}
+
+// **Won once.** A remedy wins back only minutes that were lost and aren't beyond one relay, and no
+// village loses more minutes than there were.
+pub proof fn nothing_is_won_that_was_not_lost(
+  record: Record,
+  network: Network,
+  seasons: [Season],
+  remedy: Remedy,
+  tower: Int,
+  at: Int,
+) {
+  require record.is_of(network, seasons), 0 <= tower < network.towers.size
+  claim record.won(remedy, tower, at) >= 0 and record.beyond(at) >= 0
+  claim record.won(remedy, tower, at) + record.beyond(at) <= record.lost(at)
+  claim record.lost(at) <= record.histories.sum(history => history.minutes.size)
 }

@@ -4,7 +4,7 @@ part comparison_rules, comparison_proof
 
 import ./history { History }
 import ./plan { BadPlan, Network, Season, Village }
-import ./ranking { Standing, rank }
+import ./ranking { Standing, is_ranking_of, rank }
 import ./remedies { Remedy, Situation, is_beyond_one_relay, remedies_nest }
 import ./repairs { Damage }
 import ./routing { Conditions, IslandId, Mesh }
@@ -280,7 +280,7 @@ fn add_one(edit minutes: [Int], villages: [Size]) {
 
 pub fn Tally.report(self, households: [u32], network: ProofOnly<Network>) -> Comparison {
   proved require @tells_record(network)
-  claim @record.is_told_by(result, network)
+  claim @record.is_told_by(result, network) and result.is_ranked_by(households)
 
   Comparison {
     power: @report_on(:power, households),
@@ -291,6 +291,7 @@ pub fn Tally.report(self, households: [u32], network: ProofOnly<Network>) -> Com
 }
 
 fn Tally.report_on(self, remedy: Remedy, households: [u32]) -> RemedyReport {
+  claim is_ranking_of(result.ranking, result.minutes_won, households)
   claim is_grid(result.minutes_won, @towers.size, @villages.size)
   claim every tower, wins in @towers {
     every village in 0..@villages.size {

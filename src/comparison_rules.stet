@@ -62,6 +62,12 @@ spec fn is_grid(minutes: [List<Int>], towers: Int, villages: Int) -> Bool {
   minutes.size == towers and every row in minutes { row.size == villages }
 }
 
+pub spec fn Comparison.is_ranked_by(self, households: [u32]) -> Bool {
+  is_ranking_of(@power.ranking, @power.minutes_won, households)
+    and is_ranking_of(@dishes.ranking, @dishes.minutes_won, households)
+    and is_ranking_of(@whole_relay.ranking, @whole_relay.minutes_won, households)
+}
+
 // Says that the arguments really have this fault.
 pub spec fn BadComparison.is_true_of(
   self,

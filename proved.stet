@@ -2,11 +2,12 @@
 // that keeps the rules of each minute, and these say what follows for every such history. They're
 // worded apart from those rules, so that a slip in a rule would show here.
 
-import ./src/comparison { Record }
+import ./src/comparison { Record, count_lost, count_won }
 import ./src/history { History, harvest_at }
 import ./src/plan { Network, Season, Tower }
 import ./src/power { Solar }
 import ./src/remedies { Remedy }
+import ./src/reruns { Rerun, season_keeps_promise }
 import ./src/trails { Crossing }
 
 spec fn runs(history: History, tower: Int, minute: Int) -> Bool {
@@ -214,4 +215,18 @@ pub proof fn nothing_is_won_that_was_not_lost(
   claim record.won(remedy, tower, at) >= 0 and record.beyond(at) >= 0
   claim record.won(remedy, tower, at) + record.beyond(at) <= record.lost(at)
   claim record.lost(at) <= record.histories.sum(history => history.minutes.size)
+}
+
+// **Real savings.** Run a season again with other power at one tower, or other radios on its links.
+// No village saves more than that tower's power or dishes figure. On the mains, or with links that
+// never fade, each saves exactly that.
+pub proof fn a_refit_saves_what_was_won_back(rerun: Rerun, at: Int) {
+  require rerun.is_valid()
+
+  spec saved = count_lost(rerun.before, at) - count_lost(rerun.after, at)
+  spec won = count_won(rerun.before, rerun.remedy, rerun.tower, at)
+  claim saved <= won
+  claim if rerun.is_complete() { saved == won }
+
+  season_keeps_promise(rerun, at, rerun.before.minutes.size)
 }

@@ -13,11 +13,11 @@ pub spec fn Record.is_of(self, network: Network, seasons: [Season]) -> Bool {
 }
 
 // These three count one history's minutes, for a village at tower `at`.
-spec fn count_lost(history: History, at: Int) -> Int {
+pub spec fn count_lost(history: History, at: Int) -> Int {
   history.minutes.count(minute => not history.mesh.has_chain(minute.conditions, at))
 }
 
-spec fn count_won(history: History, remedy: Remedy, tower: Int, at: Int) -> Int {
+pub spec fn count_won(history: History, remedy: Remedy, tower: Int, at: Int) -> Int {
   history.minutes.count(
     minute => remedy.wins(tower, at, history.mesh, minute.conditions, minute.damage)
   )

@@ -68,3 +68,46 @@ proof fn first_job_is_oldest(repairs: Repairs, jobs: [Job], tower: Int) {
     repairs.is_oldest_at(id, tower) == (first is some(at) and jobs[at].id == id)
   }
 }
+
+// Says that the same things are broken, and that the technician is as far along with them.
+pub spec fn Repairs.matches(self, other: Repairs) -> Bool {
+  @breakdowns == other.breakdowns
+    and @minute == other.minute
+    and @technician == other.technician
+    and @work_left == other.work_left
+}
+
+// The rules leave the technician no choice.
+pub proof fn repairs_keep_matching(
+  a: Repairs,
+  a_before: Repairs,
+  b: Repairs,
+  b_before: Repairs,
+  trails: [Access],
+  is_day: Bool,
+) {
+  require a_before.matches(b_before)
+  require a.follows(a_before, trails, is_day), b.follows(b_before, trails, is_day)
+  claim a.matches(b)
+
+  prove a_before.can_make_trip(trails) == b_before.can_make_trip(trails)
+  prove every one in 0..trails.size {
+    every other in 0..trails.size {
+      if a_before.is_destination(one, trails) and b_before.is_destination(other, trails) {
+        one == other
+      }
+    }
+  }
+
+  prove every tower in 0..trails.size {
+    if a.made_trip(a_before, tower, trails) and b.made_trip(b_before, tower, trails) {
+      a.work_left == b.work_left and a.technician == b.technician
+    }
+  } by {
+    prove every id in 0..a.work_left.size {
+      a_before.is_oldest_at(id, tower) == b_before.is_oldest_at(id, tower)
+    }
+
+    prove a.work_left == b.work_left
+  }
+}

@@ -3,7 +3,7 @@
 part of routing
 
 // Says that whatever is up in `now` is up in these conditions too.
-spec fn Conditions.is_no_worse_than(self, now: Conditions) -> Bool {
+pub spec fn Conditions.is_no_worse_than(self, now: Conditions) -> Bool {
   (every id, state in now.towers { state is not :powered or @towers.get(id) is some(:powered) })
     and (every id, state in now.links {
       state is not :working(_) or @links.get(id) is some(:working(_))
@@ -258,4 +258,23 @@ pub proof fn only_the_gateways_island_is_served(
     == (now.towers[mesh.gateway] is :powered and islands[other] == islands[mesh.gateway])
 
   one_tower_joins_islands(mesh, now, now, islands, mesh.gateway, other)
+}
+
+pub proof fn mending_never_cuts_a_chain(
+  mesh: Mesh,
+  now: Conditions,
+  better: Conditions,
+  tower: Int,
+) {
+  claim if better.is_no_worse_than(now) and mesh.has_chain(now, tower) {
+    mesh.has_chain(better, tower)
+  }
+
+  prove every chain: Chain {
+    if better.is_no_worse_than(now) and mesh.is_chain(now, chain.towers, tower, 0) {
+      mesh.has_chain(better, tower)
+    }
+  } by {
+    chain_exists(mesh, better, chain, tower, 0)
+  }
 }

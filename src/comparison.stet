@@ -182,6 +182,8 @@ fn add_wins(edit towers: [Wins], situation: Situation, villages: [Village]) -> L
     }
 
     invariant every later in tower..towers.size { towers[later] == (old towers)[later] }
+
+    // Only the whole relay marks an island, since it wins all that the other remedies do.
     invariant is_won_by_first(situation, tower, is_won)
 
     situation.find_reconnected(:whole_relay, tower, edit by_whole_relay)

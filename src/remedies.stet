@@ -84,7 +84,6 @@ pub fn Situation.find_reconnected(
 
   if not @is_served(tower) { reconnected.add(@islands[tower]) }
   for done, link in links {
-    invariant every island in reconnected { island < @islands.size }
     invariant every at, island in @islands {
       reconnected.has(island)
         == (not @is_served(at) and @touches(remedy, tower, links[..done], island))

@@ -30,13 +30,9 @@ proof fn remedy_joins_islands(situation: Situation, remedy: Remedy, tower: Tower
       and situation.touches(remedy, tower, links, islands[at]))
 
   spec better = remedy.applied(tower, mesh, situation.now, situation.damage)
-  prove mesh.mends_only(better, situation.now, tower) by {
-    unfold remedy.applied(tower, mesh, situation.now, situation.damage)
-  }
+  prove mesh.mends_only(better, situation.now, tower)
 
   hops_are_live(situation, remedy, tower, islands[mesh.gateway])
-  hops_are_live(situation, remedy, tower, islands[at])
-  only_the_gateways_island_is_served(mesh, situation.now, islands, at)
   one_tower_joins_islands(mesh, situation.now, better, islands, tower, at)
 }
 

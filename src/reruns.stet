@@ -6,7 +6,7 @@ import ./history { History, Minute, State }
 import ./plan { Network, Season }
 import ./remedies { Remedy }
 import ./repairs { repairs_keep_matching }
-import ./routing { Conditions, mending_never_cuts_a_chain, same_shape_has_same_chains }
+import ./routing { Conditions, mending_never_cuts_a_chain }
 
 // Says that `improved` is `network`, apart from what this remedy stands for at `tower`: its power,
 // or the radios of its links.
@@ -175,10 +175,7 @@ proof fn minute_keeps_promise(rerun: Rerun, minute: Int, at: Int) {
   prove if rerun.is_complete() { now.is_no_worse_than(best) }
   prove mesh.links == rerun.after.mesh.links
   mending_never_cuts_a_chain(mesh, was.conditions, best, at)
-  mending_never_cuts_a_chain(mesh, now, best, at)
   mending_never_cuts_a_chain(mesh, best, now, at)
-  same_shape_has_same_chains(mesh, rerun.after.mesh, now, at)
-  same_shape_has_same_chains(rerun.after.mesh, mesh, now, at)
 }
 
 // Returns the minutes that the refit saved a village at tower `at`, less those that were won back,

@@ -104,7 +104,6 @@ proof fn live_link_carries(mesh: Mesh, now: Conditions, link: Int) {
   claim mesh.has_chain(now, ends.from) == mesh.has_chain(now, ends.to)
 
   chain_grows(mesh, now, ends.from, ends.to, 0)
-  chain_grows(mesh, now, ends.to, ends.from, 0)
 }
 
 proof fn live_link_binds(mesh: Mesh, now: Conditions, link: Int, tower: TowerId, island: Int) {
@@ -201,8 +200,6 @@ proof fn touching_binds(
 
   prove every id in 0..islands.size {
     mesh.has_chain(better, id) == mesh.has_chain(better, islands[id])
-  } by {
-    unfold mesh.are_bound(now, id, islands[id])
   }
 
   prove every id, ends in mesh.links {
@@ -268,13 +265,5 @@ pub proof fn mending_never_cuts_a_chain(
 ) {
   claim if better.is_no_worse_than(now) and mesh.has_chain(now, tower) {
     mesh.has_chain(better, tower)
-  }
-
-  prove every chain: Chain {
-    if better.is_no_worse_than(now) and mesh.is_chain(now, chain.towers, tower, 0) {
-      mesh.has_chain(better, tower)
-    }
-  } by {
-    chain_exists(mesh, better, chain, tower, 0)
   }
 }

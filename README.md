@@ -3,7 +3,8 @@
 A library, written in Stet and called from Rust, that takes a network of solar-powered radio relays
 through a monsoon, a minute at a time. Storms drift over the map, rain slows and drops links, cloud
 drains batteries, and a technician walks out to breakdowns when the trails allow. It returns each
-village's hours without service, traced to the tower or link responsible.
+village's hours without service, traced to the tower or link responsible. A second call says what
+improving each relay would win back.
 
 ## Run the demo
 
@@ -11,16 +12,23 @@ village's hours without service, traced to the tower or link responsible.
     cargo run --manifest-path hosts/rust/Cargo.toml
 
 The planner in hosts/rust keeps an invented district's map, costs and weather. It prints what each
-village loses, and then tries each upgrade against the same five monsoons:
+village loses in one monsoon, and what each remedy would win back in five. Then it ranks the priced
+upgrades by the household-hours that they save in the same five:
 
     Besigaun: 154.7 h without service, 1.5 h slow
        144.9 h  flat battery at Deurali
          9.7 h  breakdown at Deurali
          0.1 h  rain on Bazaar - Deurali
     …
-    Best for a budget of Rs 150000: 300 W more panels at Thulo Lekh
+    Power
+      613248 h  Chautara
+      198802 h  Deurali
+    …
+      1033.8 h  Pipalbot, of 1761.5 h without service
+    …
+    Best for a budget of Rs 150000: 2.4 kWh more battery at Chautara
 
-`sh test/hosts.sh` runs the Rust tests.
+`sh test/hosts.sh` runs the Rust tests, and `sh slow/speed.sh` times the two calls.
 
 ## Call it
 
@@ -69,18 +77,58 @@ fn main() -> Result<(), Box<dyn std::error::Error>> {
     for loss in &village.losses {
         println!("{} minutes: {:?}", loss.minutes, loss.cause);
     }
+
+    // What would improving one relay win back? The one village has 120 households.
+    let comparison = compare_remedies(&network, &[season], &[120])?;
+    for standing in &comparison.dishes.ranking {
+        println!("dishes at {}: {} household-minutes", standing.tower, standing.household_minutes);
+    }
+    let (tower, village) = (1, 0);
+    println!("power wins back {} minutes", comparison.power.minutes_won[tower][village]);
+    println!("{} are beyond one relay", comparison.villages[village].beyond_one_relay_minutes);
     Ok(())
 }
 ```
 
-The report also has each village's outages in order of time and its minutes of slow service, each
-tower's and link's own downtime, and when each repair was done. `cargo doc` describes the types, and
-NOTES.md has the rules for blame and repairs.
+`simulate_season`'s report also has each village's outages in order of time and its minutes of slow
+service, each tower's and link's own downtime, and when each repair was done. `cargo doc` describes
+the types, and NOTES.md has the rules for blame, repairs and winning back.
 
-A plan whose parts don't fit, such as a link to a missing tower, fails with a `BadPlan`. An impossible
-number, such as a recovery charge above the capacity, is rejected as an `InvalidArgument`.
+A plan whose parts don't fit, such as a link to a missing tower, fails with a `BadPlan`. An
+impossible number, such as a recovery charge above the capacity, is rejected as an
+`InvalidArgument`. `compare_remedies` fails with a `BadComparison`, which holds the network's
+`BadPlan`, or a season's along with its position, or says that the households don't match the
+villages in number.
 
 The model leaves out terrain, the ageing of batteries, and villages competing for a link's speed.
+
+## Winning back isn't blame
+
+Blame gives each lost minute to one failure, whatever else was down. So it can point at the wrong
+relay. In the demo's first monsoon, Deurali's battery is blamed for 579 village-hours and Thulo
+Lekh's for 205. Yet mains power would save 145 at Deurali and 204 at Thulo Lekh, because other
+towers go flat along with Deurali.
+
+`compare_remedies` tries three remedies at every tower, one at a time:
+
+- **Power.** The tower's battery is never flat. While the tower is broken, it's still down.
+- **Dishes.** No link that ends at the tower fades. A link with a broken radio is still down.
+- **Whole relay.** The tower always runs, none of its links fades, and its own radios always work.
+
+A remedy wins back a lost minute if the village would have had service in it, at any speed, with
+that remedy alone. What the minute was blamed on doesn't matter. A minute that no remedy at any
+tower wins back is *beyond one relay*.
+
+- **Don't add the figures of different remedies,** at one tower or at several. They may win the same
+  minutes, and two together may win minutes that neither wins alone.
+- **The technician's time isn't counted.** Really preventing a breakdown would also free the
+  technician for other repairs, but here everything else stays as it was in each minute.
+- **A remedy is a ceiling.** Real panels, batteries or dishes may save less, so to value one, change
+  the network and simulate the same seasons again, as the demo does.
+
+With 200 towers and as many villages, the call took 1.3 to 2.9 times as long as simulating the same
+seasons, on lines, grids, stars and wheels. The worst that we could contrive took 3.4 times as long:
+198 flat relays side by side, any of which would bring back all 200 villages.
 
 ## What's proved
 
@@ -118,6 +166,21 @@ out. These hold for every call that returns a report.
 A plan fails with a `BadPlan` only if it has the fault that's named, and no plan with such a fault
 gets a report. Every call ends, though nothing is proved about how soon.
 
+`compare_remedies` is proved to count the minutes of the same kind of history, one for each season,
+each from a fresh start. src/remedies_rules.stet says what the remedies do.
+
+- **Winning back.** Each tower's, remedy's and village's figure is exactly the minutes in which the
+  village had no chain, and would have had one with that remedy. Each village's lost minutes, and
+  those beyond one relay, are exact too.
+- **Won once.** No figure is more than the village's lost minutes, less those beyond one relay.
+- **Real savings.** Run a season again with one tower on the mains, and each village saves exactly
+  that tower's power figure. No panels or battery there save more. Likewise, links that never fade
+  save exactly its dishes figure, and no radios save more.
+- **Rankings.** Each has just the towers whose household-minutes aren't zero, once each and with
+  that figure, most first, and with ties in the order of the list.
+- **Refusals.** It fails only if it has the fault that's named, and no call with such a fault gets
+  an answer. Every call ends.
+
 The proofs stop at the weather's formulas. They show that each minute asks about the right storms,
 time and place, and take the rain, sunlight and fade that come back as given. They also assume that
 `Sky.rain_along` returns, as it must have for there to be a report.
@@ -130,10 +193,12 @@ time and place, and take the rain, sunlight and fade that come back as given. Th
 - A tower's lowest charge, a link's slowed minutes and deepest fade, and `lost_hours`.
 - That the largest loss is listed first, and that an outage isn't split while its cause stays the
   same.
+- That listing the towers or links in another order changes no figure of what's won back.
+- How long `compare_remedies` takes.
 - That a call doesn't panic, that impossible numbers from Rust are rejected, and the Rust planner.
 
-tests/model.tests also compares whole reports, for small random networks and seasons, with a slow
-and plain model. It shares the weather's formulas, which have tests of their own.
+tests/model.tests also compares both calls' whole answers, for small random networks and seasons,
+with a slow and plain model. It shares the weather's formulas, which have tests of their own.
 
 ## What's checked at run time
 

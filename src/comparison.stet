@@ -26,7 +26,8 @@ pub data VillageTotals {
 }
 
 // What improving one relay would win back, over all the seasons. Several remedies may each win the
-// same minute, so their figures can't be added.
+// same minute, so their figures can't be added. Really preventing a breakdown would also free the
+// technician, which isn't counted.
 pub data Comparison {
   // The tower's battery is never flat. While the tower is broken, it's still down.
   power: RemedyReport,

@@ -6,19 +6,22 @@ None.
 ## Rules that must always hold
 1. **Service.** A village has service exactly when a chain of powered towers and working links
    reaches the gateway.
-2. **Recovery.** A tower that shut down restarts only at its recovery charge.
+2. **Recovery.** A tower that shut down restarts only at its recovery charge, even if it has slept
+   since.
 3. **Counted once.** Each village's lost minutes are counted once, however many failures overlap.
 4. **Fair blame.** Every lost minute is traced to one tower or link, which really was down then,
    on one of that village's own chains to the gateway.
 5. **No free energy.** A tower never runs on energy that it doesn't have, and a battery never holds
    more than its capacity.
 6. **Safe trails.** The technician never walks a closed trail, and nothing is repaired from afar.
-7. **Real savings.** Putting a tower on the mains and running the same seasons saves each village
-   exactly that tower's power figure, and no panels or battery there can save more. Likewise, links
-   that can't fade save exactly its dishes figure.
+7. **Real savings.** Putting a tower on the mains, with the same timer, and running the same seasons
+   saves each village exactly that tower's power figure, and no panels or battery there can save
+   more. Likewise, links that can't fade save exactly its dishes figure.
 8. **Won once.** A village never wins back a minute that it didn't lose, and one remedy wins a
    minute once, however many failures it clears.
 9. **Any order.** Listing the towers or links in another order changes no figure of what's won back.
+10. **Sleep.** A tower never carries traffic or draws power during its timer's hours.
+11. **No timer, no change.** A network without timers gets the same answers as before there were any.
 
 ## Other rules
 - Equipment fails only when the planner says. It lists the breakdowns along with its invented
@@ -38,8 +41,8 @@ None.
   further than its own width in a minute can jump over a path or a crossing.
 - The map is flat, every day has the same sunrise and sunset, and a clear sky's sun follows half a
   sine wave between them. Overlapping clouds each block their share of the light that's left.
-- A tower starts the season running, unless its charge is below its cutoff. It shuts down in the
-  first minute that it can't pay for without going below the cutoff.
+- A tower starts the season shut down only if its charge is below its cutoff. Otherwise it shuts
+  down in the first minute that it should run, and can't pay for without going below the cutoff.
 - A tower that's off or broken draws nothing, and its panels still charge its battery.
 - A tower may be on the mains, as a gateway in town would be. Mains power never fails.
 - There's one technician, who hears of a breakdown at once, and walks and works only in daylight.
@@ -55,14 +58,29 @@ None.
 - A storm or a breakdown that starts after the season's end has no effect, though such a
   breakdown must still name a real tower and radio.
 
+### Timers
+- Any tower may have one timer, even the gateway or one on the mains. It has a minute of the day to
+  switch off and another to switch on, each from 0 to 1,439. Two equal minutes, or one out of range,
+  are rejected as impossible numbers.
+- Its hours run from the first minute until just before the second, every day, and may cross
+  midnight. A season that starts inside them starts with the tower asleep.
+- During those hours the tower counts as asleep, even if its battery is flat, unless the tower
+  itself is broken. Its panels still charge its battery, and the technician works on it as usual.
+- Going to sleep isn't a shutdown, so the tower wakes without waiting for its recovery charge. If it
+  can't pay for its first minute awake, it shuts down then.
+- Sleep doesn't undo a shutdown either. A tower that was already shut down, or that broke in its
+  sleep, still waits for its recovery charge, and counts as flat from the end of the hours till then.
+- Minutes lost to a sleeping tower are lost like any others. Sleep is a cause of its own, and for
+  blame it's that tower's failure. A tower's minutes asleep are apart from its flat and broken ones.
+
 ### Winning back
 - Each season starts afresh, and the figures are summed over the seasons. With none, they're zero.
 - Each tower, the gateway included, is given three remedies, one at a time:
   - **Power.** Its battery is never flat, so it doesn't wait for its recovery charge after a repair
-    either. While it's broken, it's still down.
+    either. While it's broken or asleep, it's still down.
   - **Dishes.** No link that ends at it fades. A link with a broken radio is still down.
-  - **Whole relay.** It always runs, none of its links fades, and its own radios always work. A
-    radio that's broken at the far end of a link is still broken.
+  - **Whole relay.** It always runs, even in its timer's hours, none of its links fades, and its own
+    radios always work. A radio that's broken at the far end of a link is still broken.
 - A remedy wins back a minute that a village lost, if the village would have had service in it, at
   any speed, with that remedy alone. Everything else stays as it was in that minute, even what the
   technician has mended. The blame doesn't matter, and several remedies may win the same minute.

@@ -15,6 +15,7 @@ fn chains_from(
   var chain = TriedChain { ..start, towers: start.towers + [tower] }
   if towers[tower] is :flat { chain.failures.push(:flat_battery(tower)) }
   if towers[tower] is :broken { chain.failures.push(:broken_tower(tower)) }
+  if towers[tower] is :asleep { chain.failures.push(:sleep(tower)) }
 
   var found: List<TriedChain> = [chain]
   for id, link in links {
@@ -42,7 +43,7 @@ fn best_of(chains: [TriedChain]) -> Service {
   }
 
   causes = best.map(chain => chain.failures[0]).sorted_by(cause => match cause {
-    :flat_battery(tower) | :broken_tower(tower) => (0, tower)
+    :flat_battery(tower) | :broken_tower(tower) | :sleep(tower) => (0, tower)
     :rain_fade(link) | :broken_link(link) => (1, link)
   })
 

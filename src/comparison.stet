@@ -29,11 +29,12 @@ pub data VillageTotals {
 // same minute, so their figures can't be added. Really preventing a breakdown would also free the
 // technician, which isn't counted.
 pub data Comparison {
-  // The tower's battery is never flat. While the tower is broken, it's still down.
+  // The tower's battery is never flat. While the tower is broken or asleep, it's still down.
   power: RemedyReport,
   // No link that ends at the tower fades. A link with a broken radio is still down.
   dishes: RemedyReport,
-  // The tower always runs, none of its links fades, and its own radios always work.
+  // The tower always runs, whatever its timer says, none of its links fades, and its own radios
+  // always work.
   whole_relay: RemedyReport,
   villages: List<VillageTotals>,
 }

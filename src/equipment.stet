@@ -3,9 +3,11 @@
 import ./routing { LinkState, TowerState }
 
 pub data TowerReport {
-  // The minutes for which it was off, waiting for its recovery charge.
+  // The minutes outside its timer's hours for which it was off, waiting for its recovery charge.
   flat_minutes: Int = 0,
   broken_minutes: Int = 0,
+  // The minutes of its timer's hours for which it wasn't broken.
+  asleep_minutes: Int = 0,
   // This is none for a tower on the mains.
   lowest_charge_wh: F64?,
 }
@@ -13,6 +15,7 @@ pub data TowerReport {
 pub spec fn TowerReport.follows(self, before: TowerReport, state: TowerState) -> Bool {
   @flat_minutes == before.flat_minutes + Int(state is :flat)
     and @broken_minutes == before.broken_minutes + Int(state is :broken)
+    and @asleep_minutes == before.asleep_minutes + Int(state is :asleep)
 }
 
 pub fn TowerReport.record(edit self, state: TowerState, charge_wh: F64?) {
@@ -20,6 +23,7 @@ pub fn TowerReport.record(edit self, state: TowerState, charge_wh: F64?) {
     :powered => {}
     :flat => @flat_minutes += 1
     :broken => @broken_minutes += 1
+    :asleep => @asleep_minutes += 1
   }
 
   if charge_wh is some(charge) and @lowest_charge_wh is some(lowest) and charge < lowest {

@@ -176,6 +176,8 @@ pub spec fn tells_tower(report: TowerReport, id: Int, minutes: [Minute]) -> Bool
   report.flat_minutes == minutes.count(minute => minute.conditions.towers.get(id) is some(:flat))
     and report.broken_minutes
       == minutes.count(minute => minute.conditions.towers.get(id) is some(:broken))
+    and report.asleep_minutes
+      == minutes.count(minute => minute.conditions.towers.get(id) is some(:asleep))
 }
 
 pub spec fn tells_link(report: LinkReport, id: Int, minutes: [Minute]) -> Bool {

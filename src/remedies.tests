@@ -18,6 +18,7 @@ test "only the right remedy brings back a tower, and what's behind it" {
   (state, remedies) = each(
     (TowerState.flat, Set.of([Remedy.power, Remedy.whole_relay])),
     (TowerState.broken, Set.of([Remedy.whole_relay])),
+    (TowerState.asleep, Set.of([Remedy.whole_relay])),
   )
   remedy = each(Remedy.all)
   expected: List<IslandId> = if remedies.has(remedy) { [1, 2] } else { [] }

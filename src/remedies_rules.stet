@@ -30,7 +30,7 @@ pub spec fn Remedy.applied(
 
 spec fn Remedy.tower_state(self, state: TowerState) -> TowerState {
   match self {
-    :power => if state is :broken { :broken } else { :powered }
+    :power => if state is :broken | :asleep { state } else { :powered }
     :dishes => state
     :whole_relay => :powered
   }

@@ -11,7 +11,7 @@ pub type LinkId = Size
 // A speed, in megabits a second.
 pub type Mbps = u32 where it >= 1
 
-pub type TowerState = powered | flat | broken
+pub type TowerState = powered | flat | broken | asleep
 pub type LinkState = working(Mbps) | faded | broken
 
 // The state of every tower and link during one minute.
@@ -23,6 +23,7 @@ pub type Cause =
   | broken_tower(TowerId)
   | rain_fade(LinkId)
   | broken_link(LinkId)
+  | sleep(TowerId)
 
 // What a chain delivers: the speed of its slowest link, or else how many of its towers and links
 // are down, and which of those is nearest the gateway. A tower with no chain at all is `isolated`.
@@ -108,6 +109,7 @@ pub spec fn Conditions.shows(self, cause: Cause) -> Bool {
   match cause {
     :flat_battery(tower) => @towers.get(tower) is some(:flat)
     :broken_tower(tower) => @towers.get(tower) is some(:broken)
+    :sleep(tower) => @towers.get(tower) is some(:asleep)
     :rain_fade(link) => @links.get(link) is some(:faded)
     :broken_link(link) => @links.get(link) is some(:broken)
   }
@@ -218,6 +220,7 @@ fn Service.through_tower(self, tower: TowerId, state: TowerState) -> Service {
     :powered => self
     :flat => @through_failure(:flat_battery(tower))
     :broken => @through_failure(:broken_tower(tower))
+    :asleep => @through_failure(:sleep(tower))
   }
 }
 
@@ -250,7 +253,7 @@ fn Service.beats(self, other: Service) -> Bool {
 // Breaks a tie between chains, so that the blame doesn't depend on the order of the search.
 fn Cause.rank(self) -> (Int, Size) {
   match self {
-    :flat_battery(tower) | :broken_tower(tower) => (0, tower)
+    :flat_battery(tower) | :broken_tower(tower) | :sleep(tower) => (0, tower)
     :rain_fade(link) | :broken_link(link) => (1, link)
   }
 }

@@ -42,6 +42,17 @@ test "the blame goes to the side of a ring that needs the least mending" {
   ) == :cut_off(1, :broken_link(2))
 }
 
+test "sleep is blamed as its tower's failure, so it wins a tie with a link or a later tower" {
+  expect across_ring(
+    [:powered, :powered, :powered, :asleep],
+    [:faded, :working(5), :working(5), :working(5)],
+  ) == :cut_off(1, :sleep(3))
+  expect across_ring([:powered, :asleep, :powered, :flat], [:working(5); 4])
+    == :cut_off(1, :sleep(1))
+  expect across_ring([:powered, :flat, :powered, :asleep], [:working(5); 4])
+    == :cut_off(1, :flat_battery(1))
+}
+
 test "a tower with no links is isolated" {
   expect mesh_of(2, []).route(Conditions { towers: [:powered, :flat], links: [] })[1] == :isolated
 }
@@ -81,7 +92,7 @@ test "mending what's blamed, one failure after another, brings service back with
     :cut_off(failures, cause) = mesh.route(now)[tower] else panic("service came back early")
     expect failures == needed - mended
     match cause {
-      :flat_battery(id) | :broken_tower(id) => now.towers[id] = :powered
+      :flat_battery(id) | :broken_tower(id) | :sleep(id) => now.towers[id] = :powered
       :rain_fade(id) | :broken_link(id) => now.links[id] = :working(1)
     }
   }

@@ -15,6 +15,7 @@ spec fn Conditions.tower_failures(self, tower: TowerId) -> [Cause] {
   match @towers.get(tower) {
     some(:flat) => [:flat_battery(tower)]
     some(:broken) => [:broken_tower(tower)]
+    some(:asleep) => [:sleep(tower)]
     some(:powered) | none => []
   }
 }

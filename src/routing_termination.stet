@@ -15,7 +15,7 @@ spec fn Service.handicap(self) -> Int {
 
   match self {
     :served(speed) => (1 << 32) - speed
-    :cut_off(_, :flat_battery(tower) | :broken_tower(tower)) => tower
+    :cut_off(_, :flat_battery(tower) | :broken_tower(tower) | :sleep(tower)) => tower
     :cut_off(_, :rain_fade(link) | :broken_link(link)) => (1 << 57) + link
     :isolated => 0
   }

@@ -87,6 +87,7 @@ pub fn describe(network: &Network, cause: &Cause) -> String {
     match *cause {
         Cause::FlatBattery(tower) => format!("flat battery at {}", TOWER_NAMES[tower]),
         Cause::BrokenTower(tower) => format!("breakdown at {}", TOWER_NAMES[tower]),
+        Cause::Sleep(tower) => format!("sleep at {}", TOWER_NAMES[tower]),
         Cause::RainFade(link) => format!("rain on {}", path(link)),
         Cause::BrokenLink(link) => format!("broken radio on {}", path(link)),
     }

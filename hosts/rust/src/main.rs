@@ -116,6 +116,7 @@ mod tests {
                 let down = match loss.cause {
                     Cause::FlatBattery(tower) => report.towers[tower].flat_minutes,
                     Cause::BrokenTower(tower) => report.towers[tower].broken_minutes,
+                    Cause::Sleep(tower) => report.towers[tower].asleep_minutes,
                     Cause::RainFade(link) => report.links[link].faded_minutes,
                     Cause::BrokenLink(link) => report.links[link].broken_minutes,
                 };

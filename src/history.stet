@@ -64,7 +64,7 @@ pub spec fn Minute.follows(
     and start.repairs.minute == minute
     and @end.repairs.follows(start.repairs, @end.trails, sky.is_day)
     and @damage.is_of(start.repairs)
-    and are_powered(@end.supplies, start.supplies, network, sky, @damage)
+    and are_powered(@end.supplies, start.supplies, network, sky, @damage, minute)
     and @conditions.towers.size == @end.supplies.size
     and (every id, supply in @end.supplies { @conditions.towers[id] == supply.state })
     and are_faded(@conditions.links, network, sky, @damage)
@@ -90,12 +90,22 @@ pub spec fn are_powered(
   network: Network,
   sky: Sky,
   damage: Damage,
+  minute: Int,
 ) -> Bool {
   supplies.size == network.towers.size
     and before.size == supplies.size
     and every id, tower in network.towers {
-      supplies[id].follows(before[id], harvest_at(tower, sky), damage.towers.has(id))
+      supplies[id].follows(
+        before[id],
+        harvest_at(tower, sky),
+        damage.towers.has(id),
+        is_timed_off(tower, minute),
+      )
     }
+}
+
+pub spec fn is_timed_off(tower: Tower, minute: Int) -> Bool {
+  tower.timer is some(timer) and timer.last_switched_off(minute)
 }
 
 pub spec fn harvest_at(tower: Tower, sky: Sky) -> Int {

@@ -6,10 +6,17 @@ import ./repairs { Breakdown }
 import ./routing {
   Conditions, Ends, LinkId, LinkState, Mbps, Mesh, TowerId, TowerState, same_shape_has_same_chains,
 }
+import ./timer { Timer }
 import ./trails { Trail }
 import ./weather { Daylight, Minutes, Point, Sky, Storm, earliest_first }
 
-pub data Tower { place: Point, power: Power, trail: Trail }
+pub data Tower {
+  place: Point,
+  power: Power,
+  trail: Trail,
+  // This is none for a tower that runs day and night.
+  timer: Timer? = none,
+}
 
 // A straight radio path between two towers, which carries traffic both ways.
 pub data Link { from: TowerId, to: TowerId, radio: Radio }

@@ -34,15 +34,18 @@ pub type Supply {
   pub readonly power: Power,
   pub readonly joules: Int,
   pub readonly state: TowerState,
+  // Whether it has been flat or broken since it last ran. `state` forgets that once it's asleep.
+  pub readonly is_shut_down: Bool,
 }
   // **No free energy.**
   claim if @power is :solar(solar) { 0 <= @joules <= solar.battery.capacity_wh * 3600 }
   // **Recovery.**
+  claim @state is :asleep or @is_shut_down == (@state is not :powered)
   claim every method { @restarts_only_at_recovery(old self) }
 
 pub spec fn Supply.restarts_only_at_recovery(self, before: Supply) -> Bool {
   @power == before.power
-    and if @power is :solar(solar) and before.state is not :powered and @state is :powered {
+    and if @power is :solar(solar) and before.is_shut_down and not @is_shut_down {
       before.joules >= solar.battery.recovery_wh * 3600
     } else {
       true
@@ -51,7 +54,7 @@ pub spec fn Supply.restarts_only_at_recovery(self, before: Supply) -> Bool {
 
 // Says that this is how a tower with `power` starts the season.
 pub spec fn Supply.starts_with(self, power: Power) -> Bool {
-  @power == power and match power {
+  @power == power and @is_shut_down == (@state is :flat) and match power {
     :mains => @state is :powered
     :solar(Solar { battery, .. }) => @joules == battery.initial_wh * 3600
       and @state == if battery.initial_wh >= battery.cutoff_wh { :powered } else { :flat }
@@ -59,32 +62,46 @@ pub spec fn Supply.starts_with(self, power: Power) -> Bool {
 }
 
 // Says that this is the supply `before`, exactly one minute later.
-pub spec fn Supply.follows(self, before: Supply, harvest: Int, is_broken: Bool) -> Bool {
-  @power == before.power and (@state is :broken) == is_broken and match @power {
-    :mains => @state is not :flat
-    :solar(Solar { load_watts, battery, .. }) => {
-      available = before.joules + harvest
-      needed = load_watts * 60
+pub spec fn Supply.follows(
+  self,
+  before: Supply,
+  harvest: Int,
+  is_broken: Bool,
+  is_switched_off: Bool,
+) -> Bool {
+  @power == before.power
+    and (@state is :broken) == is_broken
+    and (@state is :asleep) == (is_switched_off and not is_broken)
+    and @is_shut_down == (@state is :flat | :broken or (@state is :asleep and before.is_shut_down))
+    and match @power {
+      :mains => @state is not :flat
+      :solar(Solar { load_watts, battery, .. }) => {
+        available = before.joules + harvest
+        needed = load_watts * 60
 
-      // It runs whenever it may, and pays for exactly the minutes that it runs.
-      (@state is :powered)
-          == (not is_broken
-            and (before.state is :powered or before.joules >= battery.recovery_wh * 3600)
-            and available - needed >= battery.cutoff_wh * 3600)
-        and @joules == min(
-          available - (if @state is :powered { needed } else { 0 }),
-          battery.capacity_wh * 3600,
-        )
+        // It runs whenever it may, and pays for exactly the minutes that it runs.
+        (@state is :powered)
+            == (not is_broken
+              and not is_switched_off
+              and (not before.is_shut_down or before.joules >= battery.recovery_wh * 3600)
+              and available - needed >= battery.cutoff_wh * 3600)
+          and @joules == min(
+            available - (if @state is :powered { needed } else { 0 }),
+            battery.capacity_wh * 3600,
+          )
+      }
     }
-  }
 }
 
 pub fn Supply.new(power: Power) -> Supply {
   claim result.starts_with(power)
 
-  :solar(Solar { battery, .. }) = power else return Supply { power, joules: 0, state: :powered }
-  state: TowerState = if battery.initial_wh < battery.cutoff_wh { :flat } else { :powered }
-  Supply { power, joules: to_joules(battery.initial_wh), state }
+  :solar(Solar { battery, .. }) = power
+    else return Supply { power, joules: 0, state: :powered, is_shut_down: false }
+
+  is_shut_down = battery.initial_wh < battery.cutoff_wh
+  state: TowerState = if is_shut_down { :flat } else { :powered }
+  Supply { power, joules: to_joules(battery.initial_wh), state, is_shut_down }
 }
 
 // Returns the battery's charge, or none for a tower on the mains.
@@ -110,25 +127,34 @@ pub fn Power.harvest(self, sunlight: F64) -> Size {
 
 // Passes one minute, in which the panels make `harvest` joules. A tower that's off draws nothing,
 // and its panels still charge its battery.
-pub fn Supply.step(edit self, harvest: Size, is_broken: Bool) {
-  claim @follows(old self, harvest, is_broken)
+pub fn Supply.step(edit self, harvest: Size, is_broken: Bool, is_switched_off: Bool) {
+  claim @follows(old self, harvest, is_broken, is_switched_off)
 
-  :solar(Solar { load_watts, battery, .. }) = @power else {
-    @state = if is_broken { :broken } else { :powered }
-    return
-  }
-
-  may_run = @state is :powered or @joules >= to_joules(battery.recovery_wh)
-  charged = @joules + harvest
-  after_running = charged - Int(load_watts) * seconds_per_minute
-  @state = if is_broken {
+  state: TowerState = if is_broken {
     :broken
-  } else if may_run and after_running >= to_joules(battery.cutoff_wh) {
+  } else if is_switched_off {
+    :asleep
+  } else if @can_run(harvest) {
     :powered
   } else {
     :flat
   }
 
-  @joules =
-    min(if @state is :powered { after_running } else { charged }, to_joules(battery.capacity_wh))
+  // Sleep neither shuts a tower down nor restarts it.
+  if state is not :asleep { @is_shut_down = state is not :powered }
+  @state = state
+
+  :solar(solar) = @power else return
+  used = if state is :powered { solar.load_joules() } else { 0 }
+  @joules = min(@joules + harvest - used, to_joules(solar.battery.capacity_wh))
 }
+
+// Says whether the tower has the power to run for the next minute.
+fn Supply.can_run(self, harvest: Size) -> Bool {
+  :solar(solar) = @power else return true
+  (not @is_shut_down or @joules >= to_joules(solar.battery.recovery_wh))
+    and @joules + harvest - solar.load_joules() >= to_joules(solar.battery.cutoff_wh)
+}
+
+// Returns what the tower draws in one minute of running.
+fn Solar.load_joules(self) -> Int { Int(@load_watts) * seconds_per_minute }

@@ -5,8 +5,13 @@ fn supply_at(initial_wh: u32) -> Supply {
 }
 
 // Passes a minute, and returns the tower's state during it and its charge afterward.
-fn Supply.pass(edit self, harvest_wh: u32, is_broken: Bool = false) -> (TowerState, Int) {
-  @step(to_joules(harvest_wh), is_broken)
+fn Supply.pass(
+  edit self,
+  harvest_wh: u32,
+  is_broken: Bool = false,
+  is_switched_off: Bool = false,
+) -> (TowerState, Int) {
+  @step(to_joules(harvest_wh), is_broken, is_switched_off)
   (@state, @joules / 3600)
 }
 
@@ -47,9 +52,48 @@ test "panels make their share of their rating" {
   expect supply_at(0).power.harvest(0.25) == 1800
 }
 
-test "a tower on the mains stops only while it's broken" {
+test "without a timer, a tower on the mains stops only while it's broken" {
   var supply = Supply(:mains)
   expect supply.pass(0, is_broken: true).0 == :broken
   expect supply.pass(0).0 == :powered
   expect supply.charge_wh() is none
+}
+
+test "a sleeping tower charges and draws nothing, and wakes below its recovery charge" {
+  var supply = supply_at(20)
+  expect supply.pass(0, is_switched_off: true) == (:asleep, 20)
+  expect supply.pass(5, is_switched_off: true) == (:asleep, 25)
+  expect supply.pass(0) == (:powered, 24)
+}
+
+test "a tower that can't pay when it wakes shuts down then" {
+  var supply = supply_at(10)
+  expect supply.pass(0, is_switched_off: true) == (:asleep, 10)
+  expect supply.pass(0) == (:flat, 10)
+  expect supply.pass(5) == (:flat, 15)
+}
+
+test "a tower that went flat, or started so, still waits for its recovery charge after sleeping" {
+  var went_flat = supply_at(10)
+  expect went_flat.pass(0) == (:flat, 10)
+  var supply = each(copy went_flat, supply_at(9))
+  expect supply.pass(29, is_switched_off: true).0 == :asleep
+  expect supply.pass(0).0 == :flat
+  expect supply.pass(2, is_switched_off: true).0 == :asleep
+  expect supply.pass(0).0 == :powered
+}
+
+test "a tower that's repaired in its sleep needs its recovery charge to wake" {
+  var supply = supply_at(30)
+  expect supply.pass(0, is_broken: true, is_switched_off: true) == (:broken, 30)
+  expect supply.pass(0, is_switched_off: true) == (:asleep, 30)
+  expect supply.pass(10) == (:flat, 40)
+  expect supply.pass(0) == (:powered, 39)
+}
+
+test "a tower on the mains sleeps too, and always wakes" {
+  var supply = Supply(:mains)
+  expect supply.pass(0, is_broken: true, is_switched_off: true).0 == :broken
+  expect supply.pass(0, is_switched_off: true).0 == :asleep
+  expect supply.pass(0).0 == :powered
 }

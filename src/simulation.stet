@@ -5,7 +5,7 @@ part simulation_proof
 import ./equipment { LinkReport, TowerReport }
 import ./history {
   History, Minute, State, are_faded, are_powered, are_soaked, harvest_at, is_link_state, is_slow,
-  tells_link, tells_tower, tells_village,
+  is_timed_off, tells_link, tells_tower, tells_village,
 }
 import ./ledger { Entry, Ledger, VillageReport }
 import ./plan { BadPlan, Network, Season, Village }
@@ -100,7 +100,7 @@ pub fn Simulation.step(edit self) -> (Conditions, Damage) {
   sky = @forecast.next()
   soak_trails(edit @trails, @network, sky, @minute)
   damage = @repairs.step(@trails, @minute, sky.is_day)
-  power_towers(edit @supplies, edit @tower_reports, @network, sky, damage)
+  power_towers(edit @supplies, edit @tower_reports, @network, sky, damage, @minute)
   links = fade_links(edit @link_reports, @network, sky, damage)
   now = Conditions { towers: @supplies.map(supply => supply.state), links }
   serve_villages(edit @ledgers, @network.villages, @mesh, now)
@@ -142,9 +142,10 @@ fn power_towers(
   network: Network,
   sky: Sky,
   damage: Damage,
+  minute: Minutes,
 ) {
   proved require supplies.size == network.towers.size, reports.size == supplies.size
-  claim are_powered(supplies, old supplies, network, sky, damage)
+  claim are_powered(supplies, old supplies, network, sky, damage, minute)
   claim every id, supply in supplies { reports[id].follows((old reports)[id], supply.state) }
 
   for id, tower in network.towers {
@@ -153,10 +154,13 @@ fn power_towers(
         (old supplies)[done],
         harvest_at(network.towers[done], sky),
         damage.towers.has(done),
+        is_timed_off(network.towers[done], minute),
       )
     }
 
-    supplies[id].step(tower.power.harvest(sky.sunlight_at(tower.place)), damage.towers.has(id))
+    harvest = tower.power.harvest(sky.sunlight_at(tower.place))
+    is_switched_off = tower.timer is some(timer) and timer.includes(minute)
+    supplies[id].step(harvest, damage.towers.has(id), is_switched_off)
     reports[id].record(supplies[id].state, supplies[id].charge_wh())
   }
 }

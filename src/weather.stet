@@ -27,7 +27,7 @@ pub data Storm {
   shade_percent: Percent,
 }
 
-const minutes_per_day = 24 * 60
+pub const minutes_per_day = 24 * 60
 
 // When the sun rises and sets each day, in minutes after midnight.
 pub data Daylight { sunrise: Minutes, sunset: Minutes } where sunrise < sunset <= minutes_per_day

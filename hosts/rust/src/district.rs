@@ -39,7 +39,7 @@ fn solar(panel_watts: u32, load_watts: u32, capacity_wh: u32) -> Power {
 }
 
 fn tower(place: Point, power: Power, walk_minutes: u32, crossings: Vec<Crossing>) -> Tower {
-    Tower { place, power, trail: Trail { walk_minutes, crossings } }
+    Tower { place, power, trail: Trail { walk_minutes, crossings }, timer: None }
 }
 
 /// An 11 GHz link, whose slowest mode can stand a fade of `margin_db`.

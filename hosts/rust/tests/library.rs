@@ -22,6 +22,7 @@ fn chain(count: usize) -> Network {
             },
         }),
         trail: Trail { walk_minutes: 60, crossings: vec![] },
+        timer: None,
     };
     let link = |to| Link {
         from: to - 1,

@@ -97,7 +97,7 @@ fn solar(network: &mut Network) -> &mut Solar {
 
 #[test]
 fn impossible_numbers_are_rejected() {
-    let mistakes: [fn(&mut Network, &mut Season); 15] = [
+    let mistakes: [fn(&mut Network, &mut Season); 18] = [
         |network, _| solar(network).battery.recovery_wh = 1201,
         |network, _| solar(network).battery.recovery_wh = 200,
         |network, _| solar(network).battery.initial_wh = 1201,
@@ -108,6 +108,9 @@ fn impossible_numbers_are_rejected() {
         |network, _| network.links[0].radio.modes[0].margin_db = f64::INFINITY,
         |network, _| network.links[0].radio.rain_loss.alpha = 0.0,
         |network, _| network.uplink_mbps = 0,
+        |network, _| network.towers[1].timer = Some(Timer { off_at: 300, on_at: 300 }),
+        |network, _| network.towers[1].timer = Some(Timer { off_at: 300, on_at: 1440 }),
+        |network, _| network.towers[1].timer = Some(Timer { off_at: 1440, on_at: 300 }),
         |network, _| {
             let ford = Crossing { place: point(0), closes_at_mm_per_hour: 0, drain_minutes: 0 };
             network.towers[0].trail.crossings.push(ford)
@@ -183,6 +186,21 @@ fn two_hundred_towers_go_through_a_whole_monsoon() {
     for (links_to_gateway, village) in report.villages.iter().enumerate() {
         assert_eq!(village.lost_minutes, links_to_gateway as i64 * 25 * 30);
         assert_eq!(village.losses.len(), links_to_gateway);
+    }
+}
+
+#[test]
+fn two_hundred_towers_sleep_in_turn_through_a_whole_monsoon() {
+    // Each sleeps for 7 minutes a day, and no two at once. The gateway's cross midnight.
+    let mut network = chain(200);
+    for (id, tower) in (0..).zip(&mut network.towers) {
+        tower.timer = Some(Timer { off_at: (1439 + id * 7) % 1440, on_at: 6 + id * 7 });
+    }
+    let report = simulate_season(&network, &season(120, vec![])).unwrap();
+    for (id, village) in report.villages.iter().enumerate() {
+        assert_eq!(report.towers[id].asleep_minutes, 120 * 7);
+        assert_eq!(village.lost_minutes, (id as i64 + 1) * 120 * 7);
+        assert!(village.losses.contains(&Loss { cause: Cause::Sleep(id), minutes: 120 * 7 }));
     }
 }
 

@@ -85,9 +85,27 @@ fn breakages(
   is_broken
 }
 
+// Returns whether a tower's timer has it off, for each minute of a day, by following the switch.
+fn hours_off(tower: Tower) -> List<Bool> {
+  var is_off = List.filled(1440, false)
+  timer = tower.timer else return is_off
+  var minute = timer.off_at
+  while minute != timer.on_at {
+    is_off[minute] = true
+    minute = (minute + 1) % 1440
+  }
+
+  is_off
+}
+
 // Returns a tower's state for each minute, and its lowest charge.
 fn run_tower(tower: Tower, skies: [Sky], is_broken: [Bool]) -> (List<TowerState>, F64?) {
   var states = is_broken.map(broken => if broken { TowerState.broken } else { :powered })
+  is_off = hours_off(tower)
+  for minute, broken in is_broken {
+    if is_off[minute % 1440] and not broken { states[minute] = :asleep }
+  }
+
   :solar(solar) = tower.power else return (states, none)
   battery = solar.battery
   var joules = Int(battery.initial_wh) * 3600, lowest = joules
@@ -98,6 +116,8 @@ fn run_tower(tower: Tower, skies: [Sky], is_broken: [Bool]) -> (List<TowerState>
     joules += made.round().to_int() else panic("it's finite")
     if is_broken[minute] {
       is_on = false
+    } else if states[minute] is :asleep {
+      // It draws nothing, and this isn't a shutdown.
     } else if is_on and joules - solar.load_watts * 60 >= Int(battery.cutoff_wh) * 3600 {
       joules -= solar.load_watts * 60
     } else {
@@ -155,6 +175,7 @@ fn plain_report(network: Network, season: Season) -> Report {
     towers.push(TowerReport {
       flat_minutes: states.count(state => state is :flat),
       broken_minutes: states.count(state => state is :broken),
+      asleep_minutes: states.count(state => state is :asleep),
       lowest_charge_wh,
     })
   }
@@ -248,7 +269,7 @@ fn plain_ranking(minutes_won: [List<Int>], households: [u32]) -> List<Standing> 
 }
 
 fn expect_agreement(seed: Int, minutes: u32) {
-  (network, season) = random_world(seed, minutes)
+  (network, season) = random_world(seed, minutes, has_timers: each(false, true))
   (report, plain) = (simulate_season(network, season), plain_report(network, season))
   expect report.repairs == plain.repairs
   expect report.towers == plain.towers
@@ -268,7 +289,7 @@ test "what's won back agrees with trying every remedy in every minute" (
   seed: Int,
   households: [FewHouseholds; 4],
 ) {
-  (network, seasons) = random_seasons(seed)
+  (network, seasons) = random_seasons(seed, has_timers: each(false, true))
   comparison = compare_remedies(network, seasons, households)
   before = seasons.flat_map(season => service_with(network, season, none))
   var is_beyond = before.map(minute => minute.map(is_served => not is_served))
@@ -301,8 +322,9 @@ test "what's won back agrees with trying every remedy in every minute" (
 }
 
 test "the random seasons have minutes that each remedy wins, and some that none does" {
+  has_timers = each(false, true)
   comparisons = List.filled_by(20, seed => {
-    (network, seasons) = random_seasons(seed)
+    (network, seasons) = random_seasons(seed, has_timers)
     compare_remedies(network, seasons, [1; 4])
   })
 
@@ -314,8 +336,9 @@ test "the random seasons have minutes that each remedy wins, and some that none 
 
 // Without this, a change to the worlds could leave the two agreeing that nothing happens.
 test "the random worlds have every kind of trouble" {
+  has_timers = each(false, true)
   reports = List.filled_by(20, seed => {
-    (network, season) = random_world(seed, 200)
+    (network, season) = random_world(seed, 200, has_timers)
     simulate_season(network, season)
   })
 
@@ -326,6 +349,8 @@ test "the random worlds have every kind of trouble" {
   expect causes.count(cause => cause is :broken_tower(_)) >= 10
   expect causes.count(cause => cause is :rain_fade(_)) >= 10
   expect causes.count(cause => cause is :broken_link(_)) >= 10
+  sleeps = causes.count(cause => cause is :sleep(_))
+  expect if has_timers { sleeps >= 10 } else { sleeps == 0 }
   expect villages.count(village => village.slow_minutes > 0) >= 10
   expect repairs.count(done => done.repaired_at is not none and done.closed_trail_minutes > 0) >= 10
   expect repairs.count(done => done.repaired_at is none) >= 10

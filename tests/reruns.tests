@@ -22,7 +22,7 @@ fn saved(network: Network, improved: Network, seasons: [Season]) -> List<Int> {
 }
 
 test "the mains save exactly a tower's power figure" (seed: Int) {
-  (network, seasons) = random_seasons(seed)
+  (network, seasons) = random_seasons(seed, has_timers: each(false, true))
   for tower, minutes in compare_remedies(network, seasons, households).power.minutes_won {
     var improved = copy network
     improved.towers[tower].power = :mains
@@ -36,7 +36,7 @@ test "no panels or battery save more than a tower's power figure" (
   load_watts: u8,
   charge_wh: u8,
 ) {
-  (network, seasons) = random_seasons(seed)
+  (network, seasons) = random_seasons(seed, has_timers: each(false, true))
   battery = Battery { capacity_wh: 255, cutoff_wh: 0, recovery_wh: 1, initial_wh: charge_wh }
   for tower, minutes in compare_remedies(network, seasons, households).power.minutes_won {
     var improved = copy network
@@ -46,7 +46,7 @@ test "no panels or battery save more than a tower's power figure" (
 }
 
 test "links that can't fade save exactly a tower's dishes figure" (seed: Int) {
-  (network, seasons) = random_seasons(seed)
+  (network, seasons) = random_seasons(seed, has_timers: each(false, true))
   for tower, minutes in compare_remedies(network, seasons, households).dishes.minutes_won {
     var improved = copy network
     for edit link in improved.links {
@@ -60,7 +60,7 @@ test "links that can't fade save exactly a tower's dishes figure" (seed: Int) {
 test "the lost minutes are those of the seasons' own reports, and no more are won back" (
   seed: Int,
 ) {
-  (network, seasons) = random_seasons(seed)
+  (network, seasons) = random_seasons(seed, has_timers: each(false, true))
   comparison = compare_remedies(network, seasons, households)
   expect comparison.villages.map(village => village.lost_minutes) == lost(network, seasons)
   for report in [comparison.power, comparison.dishes, comparison.whole_relay] {
@@ -87,7 +87,7 @@ test "listing the towers and links in another order changes no figure" (
   seed: Int,
   order: (Int, Int),
 ) {
-  (network, seasons) = random_seasons(seed)
+  (network, seasons) = random_seasons(seed, has_timers: each(false, true))
   (towers, links) = (shuffled(network.towers.size, order.0), shuffled(network.links.size, order.1))
   var reordered = Network {
     ..network,
@@ -121,5 +121,18 @@ test "listing the towers and links in another order changes no figure" (
       expect before.minutes_won[id] == after.minutes_won[moved_to]
       expect figure(before, id) == figure(after, moved_to)
     }
+  }
+}
+
+test "timers change nothing about the repairs or the links, or any tower that has none" (
+  seed: Int,
+) {
+  (network, seasons) = random_seasons(seed, has_timers: true)
+  with_timers = simulate_season(network, seasons[0])
+  without = simulate_season(random_seasons(seed, has_timers: false).0, seasons[0])
+  expect with_timers.repairs == without.repairs and with_timers.links == without.links
+  for id, tower in network.towers {
+    expect with_timers.towers[id].broken_minutes == without.towers[id].broken_minutes
+    if tower.timer is none { expect with_timers.towers[id] == without.towers[id] }
   }
 }

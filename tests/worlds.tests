@@ -6,6 +6,7 @@ import ../src/plan { Link, Network, Season, Tower, Village }
 import ../src/power { Battery, Solar }
 import ../src/radio { Mode, Radio, RainLoss }
 import ../src/repairs { Breakdown }
+import ../src/timer { Timer }
 import ../src/trails { Crossing, Trail }
 import ../src/weather { Daylight, Point, Storm }
 
@@ -112,16 +113,31 @@ fn season(edit rng: Rng, links: [Link], minutes: u32) -> Season {
   }
 }
 
-// Returns a plan that's valid.
-pub fn random_world(seed: Int, minutes: u32) -> (Network, Season) {
-  var rng = random.new(seed)
-  world = network(edit rng)
-  (world, season(edit rng, world.links, minutes))
+// Gives about half of the towers a timer, which switches while the day's troubles are going on.
+fn add_timers(edit rng: Rng, edit towers: [Tower]) {
+  for edit relay in towers {
+    if rng.chance(0.5) { continue }
+    (early, minutes) = (10 * up_to(edit rng, 14), 5 + 5 * up_to(edit rng, 12))
+    relay.timer = if rng.chance(0.7) {
+      Timer { off_at: early, on_at: early + minutes }
+    } else {
+      Timer { off_at: early + 3 * minutes, on_at: early }
+    }
+  }
+}
+
+// Returns a plan that's valid. A seed gives the same one with timers as without, apart from those.
+pub fn random_world(seed: Int, minutes: u32, has_timers: Bool) -> (Network, Season) {
+  var rng = random.new(seed), world = network(edit rng)
+  only = season(edit rng, world.links, minutes)
+  if has_timers { add_timers(edit rng, edit world.towers) }
+  (world, only)
 }
 
 // Returns a network, and two seasons of different lengths that are valid for it.
-pub fn random_seasons(seed: Int) -> (Network, List<Season>) {
-  var rng = random.new(seed)
-  world = network(edit rng)
-  (world, [season(edit rng, world.links, 150), season(edit rng, world.links, 50)])
+pub fn random_seasons(seed: Int, has_timers: Bool) -> (Network, List<Season>) {
+  var rng = random.new(seed), world = network(edit rng)
+  seasons: List<Season> = [season(edit rng, world.links, 150), season(edit rng, world.links, 50)]
+  if has_timers { add_timers(edit rng, edit world.towers) }
+  (world, seasons)
 }

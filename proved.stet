@@ -15,6 +15,11 @@ spec fn runs(history: History, tower: Int, minute: Int) -> Bool {
     and during.conditions.towers.get(tower) is some(:powered)
 }
 
+spec fn sleeps(history: History, tower: Int, minute: Int) -> Bool {
+  history.minutes.get(minute) is some(during)
+    and during.conditions.towers.get(tower) is some(:asleep)
+}
+
 spec fn joules_at(history: History, tower: Int, minute: Int) -> Int {
   if history.state_at(minute).supplies.get(tower) is some(supply) { supply.joules } else { 0 }
 }
@@ -48,7 +53,34 @@ proof fn plan_is_kept(history: History, network: Network, season: Season, minute
   }
 }
 
-// **Recovery.**
+// Says that the tower was flat or broken when it was last awake before `minute`, or else that it
+// started the season below its cutoff.
+spec fn was_shut_down(history: History, tower: Int, solar: Solar, minute: Int) -> Bool {
+  if minute <= 0 { return solar.battery.initial_wh < solar.battery.cutoff_wh }
+  if sleeps(history, tower, minute - 1) { return was_shut_down(history, tower, solar, minute - 1) }
+  not runs(history, tower, minute - 1)
+}
+
+proof fn shutdown_is_remembered(
+  history: History,
+  network: Network,
+  season: Season,
+  tower: Int,
+  solar: Solar,
+  minute: Int,
+) {
+  require history.is_of(network, season), is_solar(network, tower, solar)
+  require 0 <= minute <= history.minutes.size
+  claim history.state_at(minute).supplies.get(tower) is some(supply)
+    and supply.is_shut_down == was_shut_down(history, tower, solar, minute)
+
+  if minute > 0 {
+    shutdown_is_remembered(history, network, season, tower, solar, minute - 1)
+    recall(history, network, season, minute - 1)
+  }
+}
+
+// **Recovery.** No sleep, however long, lets a tower that shut down restart early.
 pub proof fn no_tower_restarts_early(
   history: History,
   network: Network,
@@ -58,10 +90,11 @@ pub proof fn no_tower_restarts_early(
   minute: Int,
 ) {
   require history.is_of(network, season), is_solar(network, tower, solar)
-  require minute > 0, not runs(history, tower, minute - 1), runs(history, tower, minute)
+  require was_shut_down(history, tower, solar, minute), runs(history, tower, minute)
   claim joules_at(history, tower, minute) >= solar.battery.recovery_wh * 3600
 
   plan_is_kept(history, network, season, minute)
+  shutdown_is_remembered(history, network, season, tower, solar, minute)
 }
 
 spec fn joules_made(network: Network, season: Season, tower: Int, minutes: Int) -> Int {

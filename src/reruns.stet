@@ -18,6 +18,7 @@ pub spec fn is_refit(improved: Network, network: Network, remedy: Remedy, tower:
     and (every id, was in network.towers {
       improved.towers[id].place == was.place
         and improved.towers[id].trail == was.trail
+        and improved.towers[id].timer == was.timer
         and (improved.towers[id].power == was.power or (remedy is :power and id == tower))
     })
     and improved.links.size == network.links.size
@@ -72,6 +73,7 @@ spec fn Rerun.agrees(self, a: State, b: State) -> Bool {
       and ((@remedy is :power and id == @tower)
         or (was.power == supply.power
           and was.state == supply.state
+          and was.is_shut_down == supply.is_shut_down
           and (was.power is :mains or was.joules == supply.joules)))
   }
 }
@@ -109,7 +111,8 @@ proof fn one_minute_agrees(
   prove every id in 0..rerun.network.links.size { a.damage.links.has(id) == b.damage.links.has(id) }
 }
 
-// Says that the same things are broken in both, and that only what was refitted differs otherwise.
+// Says that the same things are broken or asleep in both, and that only what was refitted differs
+// otherwise.
 spec fn Rerun.is_alike(self, a: Conditions, b: Conditions) -> Bool {
   a.towers.size == @network.towers.size
     and b.towers.size == a.towers.size
@@ -117,6 +120,7 @@ spec fn Rerun.is_alike(self, a: Conditions, b: Conditions) -> Bool {
     and b.links.size == a.links.size
     and (every id, tower in @improved.towers {
       (a.towers.get(id) is some(:broken)) == (b.towers.get(id) is some(:broken))
+        and (a.towers.get(id) is some(:asleep)) == (b.towers.get(id) is some(:asleep))
         and (a.towers.get(id) == b.towers.get(id) or (@remedy is :power and id == @tower))
         and not (tower.power is :mains and b.towers.get(id) is some(:flat))
     })

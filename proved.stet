@@ -97,6 +97,82 @@ pub proof fn no_tower_restarts_early(
   shutdown_is_remembered(history, network, season, tower, solar, minute)
 }
 
+// Says that the tower has a timer, and that `minute` is in its hours.
+spec fn is_in_hours(tower: Tower, minute: Int) -> Bool {
+  timer = tower.timer else return false
+  end = if timer.on_at > timer.off_at { Int(timer.on_at) } else { timer.on_at + 1440 }
+  timer.off_at <= minute % 1440 < end or timer.off_at <= minute % 1440 + 1440 < end
+}
+
+// **Sleep.** In its timer's hours a tower doesn't run, so no chain reaches it or passes through it.
+// Its battery keeps all that it had and all that its panels make, up to its capacity.
+pub proof fn no_tower_works_in_its_hours(
+  history: History,
+  network: Network,
+  season: Season,
+  tower: Int,
+  minute: u32,
+) {
+  require history.is_of(network, season), minute < history.minutes.size
+  require 0 <= tower < network.towers.size, is_in_hours(network.towers[tower], minute)
+  claim not runs(history, tower, minute)
+  claim not history.mesh.has_chain(history.minutes[minute].conditions, tower)
+  claim if network.towers[tower].power is :solar(solar) {
+    joules_at(history, tower, minute + 1) == min(
+      joules_at(history, tower, minute) + harvest_at(network.towers[tower], season.sky_at(minute)),
+      solar.battery.capacity_wh * 3600,
+    )
+  }
+
+  plan_is_kept(history, network, season, minute)
+  recall(history, network, season, minute)
+}
+
+// A tower is asleep exactly when it's in its timer's hours and isn't broken. So one without a timer
+// never is.
+pub proof fn towers_sleep_just_in_their_hours(
+  history: History,
+  network: Network,
+  season: Season,
+  tower: Int,
+  minute: u32,
+) {
+  require history.is_of(network, season), minute < history.minutes.size
+  require 0 <= tower < network.towers.size
+  claim sleeps(history, tower, minute)
+    == (is_in_hours(network.towers[tower], minute)
+      and not history.minutes[minute].damage.towers.has(tower))
+
+  recall(history, network, season, minute)
+}
+
+// Going to sleep isn't a shutdown. Outside its hours, a tower that isn't broken runs if it's on the
+// mains, or if it hadn't shut down and can pay for the minute.
+pub proof fn no_tower_oversleeps(
+  history: History,
+  network: Network,
+  season: Season,
+  tower: Int,
+  minute: u32,
+) {
+  require history.is_of(network, season), minute < history.minutes.size
+  require 0 <= tower < network.towers.size, not is_in_hours(network.towers[tower], minute)
+  require not history.minutes[minute].damage.towers.has(tower)
+  claim runs(history, tower, minute)
+    or (network.towers[tower].power is :solar(solar)
+      and (was_shut_down(history, tower, solar, minute)
+        or joules_at(history, tower, minute)
+            + harvest_at(network.towers[tower], season.sky_at(minute))
+            - solar.load_watts * 60
+          < solar.battery.cutoff_wh * 3600))
+
+  plan_is_kept(history, network, season, minute)
+  recall(history, network, season, minute)
+  if network.towers[tower].power is :solar(solar) {
+    shutdown_is_remembered(history, network, season, tower, solar, minute)
+  }
+}
+
 spec fn joules_made(network: Network, season: Season, tower: Int, minutes: Int) -> Int {
   if not 0 < minutes <= season.minutes or not 0 <= tower < network.towers.size { return 0 }
   joules_made(network, season, tower, minutes - 1)

@@ -142,8 +142,6 @@ pub proof fn towers_sleep_just_in_their_hours(
   claim sleeps(history, tower, minute)
     == (is_in_hours(network.towers[tower], minute)
       and not history.minutes[minute].damage.towers.has(tower))
-
-  recall(history, network, season, minute)
 }
 
 // Going to sleep isn't a shutdown. Outside its hours, a tower that isn't broken runs if it's on the

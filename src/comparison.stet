@@ -172,6 +172,7 @@ fn add_wins(edit towers: [Wins], situation: Situation, villages: [Village]) -> L
   var is_won = List.filled(towers.size, false)
   var by_whole_relay = Set<IslandId>(), by_power = Set<IslandId>(), by_dishes = Set<IslandId>()
   for tower in 0..towers.size {
+    // The towers so far have had this minute entered.
     invariant every done in 0..tower {
       towers[done].follows(
         (old towers)[done],
@@ -183,6 +184,7 @@ fn add_wins(edit towers: [Wins], situation: Situation, villages: [Village]) -> L
       )
     }
 
+    // The rest still have what they had before it.
     invariant every later in tower..towers.size { towers[later] == (old towers)[later] }
 
     // Only the whole relay marks an island, since it wins all that the other remedies do.

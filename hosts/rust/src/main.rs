@@ -83,7 +83,7 @@ fn print_upgrades(network: &Network, seasons: &[Season]) -> Result<(), Box<dyn E
 mod tests {
     use super::*;
     use district::{CHAUTARA, DEURALI, KOT_DANDA, THULO_LEKH};
-    use stet_monsoon::{Cause, RemedyReport};
+    use stet_monsoon::{Cause, Power, RemedyReport, Timer};
 
     fn ranking(report: &RemedyReport) -> Vec<(usize, i128)> {
         report.ranking.iter().map(|standing| (standing.tower, standing.household_minutes)).collect()
@@ -104,6 +104,25 @@ mod tests {
         let beyond: i64 =
             found.villages.iter().map(|village| village.beyond_one_relay_minutes).sum();
         assert_eq!((lost, beyond), (80_478, 32_679));
+    }
+
+    /// Returns the first monsoon's lost village-hours from 05:00 to 23:00, and in all.
+    fn waking_and_total_losses(network: &Network) -> (usize, usize) {
+        let report = simulate_season(network, &weather::monsoon(network, 1)).unwrap();
+        let outages = report.villages.iter().flat_map(|village| &village.outages);
+        let lost = outages.flat_map(|outage| outage.start..outage.end);
+        let waking = lost.clone().filter(|minute| (5 * 60..23 * 60).contains(&(minute % 1440)));
+        (waking.count() / 60, lost.count() / 60)
+    }
+
+    #[test]
+    fn switching_the_solar_towers_off_at_night_saves_waking_hours() {
+        let mut network = district::network();
+        assert_eq!(waking_and_total_losses(&network), (928, 1341));
+        for tower in network.towers.iter_mut().filter(|tower| tower.power != Power::Mains) {
+            tower.timer = Some(Timer { off_at: 23 * 60, on_at: 5 * 60 });
+        }
+        assert_eq!(waking_and_total_losses(&network), (562, 3562));
     }
 
     #[test]

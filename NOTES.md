@@ -21,7 +21,7 @@ None.
    minute once, however many failures it clears.
 9. **Any order.** Listing the towers or links in another order changes no figure of what's won back.
 10. **Sleep.** A tower never carries traffic or draws power during its timer's hours.
-11. **No timer, no change.** A network without timers gets the same answers as before there were any.
+11. **No timer, no change.** A network without timers gets the same answers as before timers.
 
 ## Other rules
 - Equipment fails only when the planner says. It lists the breakdowns along with its invented
@@ -69,7 +69,7 @@ None.
 - Going to sleep isn't a shutdown, so the tower wakes without waiting for its recovery charge. If it
   can't pay for its first minute awake, it shuts down then.
 - Sleep doesn't undo a shutdown either. A tower that was already shut down, or that broke in its
-  sleep, still waits for its recovery charge, and counts as flat from the end of the hours till then.
+  sleep, still waits for its recovery charge, and counts as flat until then, outside its hours.
 - Minutes lost to a sleeping tower are lost like any others. Sleep is a cause of its own, and for
   blame it's that tower's failure. A tower's minutes asleep are apart from its flat and broken ones.
 

@@ -48,11 +48,14 @@ fn main() -> Result<(), Box<dyn std::error::Error>> {
         modes: vec![Mode { mbps: 300, margin_db: 6.0 }, Mode { mbps: 30, margin_db: 20.0 }],
     };
 
+    // The relay is switched off from 23:00 until 05:00.
+    let timer = Some(Timer { off_at: 23 * 60, on_at: 5 * 60 });
+
     // Towers and links are named by their positions in these lists.
     let network = Network {
         towers: vec![
-            Tower { place: at(0, 0), power: Power::Mains, trail: trail(0) },
-            Tower { place: at(10_000, 0), power: Power::Solar(solar), trail: trail(180) },
+            Tower { place: at(0, 0), power: Power::Mains, trail: trail(0), timer: None },
+            Tower { place: at(10_000, 0), power: Power::Solar(solar), trail: trail(180), timer },
         ],
         links: vec![Link { from: 0, to: 1, radio }],
         villages: vec![Village { tower: 1, needs_mbps: 100 }],
@@ -102,6 +105,22 @@ villages in number.
 
 The model leaves out terrain, the ageing of batteries, and villages competing for a link's speed.
 
+## Switch a tower off at night
+
+Any tower may have a `Timer`, as the relay above does, even the gateway or one on the mains. It puts
+the tower to sleep every day, from `off_at` until just before `on_at`. Those are two different
+minutes of the day, from 0 to 1,439, and anything else is an `InvalidArgument`.
+
+A sleeping tower carries no traffic and draws nothing, and its panels still charge its battery. It
+wakes without waiting for more charge. But if it had gone flat or broken down, it still needs its
+recovery charge to restart.
+
+Minutes that a village loses to it are lost like any others, with the cause `Cause::Sleep(tower)`,
+and the tower's report has its `asleep_minutes`. So a timer can raise `lost_hours` and still be
+worth having. To count just the waking hours, go through a village's `outages`. With the demo's
+solar towers off from 23:00 to 05:00, the first monsoon's losses in waking hours fall from 928
+village-hours to 562, while the total rises from 1,341 to 3,562.
+
 ## Winning back isn't blame
 
 Blame gives each lost minute to one failure, whatever else was down. So it can point at the wrong
@@ -111,9 +130,10 @@ towers go flat along with Deurali.
 
 `compare_remedies` tries three remedies at every tower, one at a time:
 
-- **Power.** The tower's battery is never flat. While the tower is broken, it's still down.
+- **Power.** The tower's battery is never flat. While it's broken or asleep, it's still down.
 - **Dishes.** No link that ends at the tower fades. A link with a broken radio is still down.
-- **Whole relay.** The tower always runs, none of its links fades, and its own radios always work.
+- **Whole relay.** The tower always runs, whatever its timer says, none of its links fades, and its
+  own radios always work.
 
 A remedy wins back a lost minute if the village would have had service in it, at any speed, with
 that remedy alone. What the minute was blamed on doesn't matter. A minute that no remedy at any
@@ -146,8 +166,13 @@ out. These hold for every call that returns a report.
 - **Fair blame.** An outage's tower or link was down during each of its minutes, in the way that it
   says. It's the failure nearest the gateway, on one of the village's own chains, and no other chain
   had fewer failures. Choosing between chains that tie is only tested.
-- **Recovery.** A solar tower starts the season running unless it's below its cutoff. One that shut
-  down restarts only at its recovery charge, and runs whenever it may and can pay.
+- **Recovery.** A solar tower starts the season shut down only if it's below its cutoff. One that
+  shut down restarts only at its recovery charge, even if it has slept since. A tower runs whenever
+  it may and can pay.
+- **Sleep.** In its timer's hours, a tower is on no working chain and draws nothing. It's asleep in
+  exactly those minutes, unless it's broken, so one without a timer never is. Going to sleep isn't a
+  shutdown, so a tower that was running wakes as soon as the hours end, if it can pay for that
+  minute and hasn't broken.
 - **No free energy.** Each minute, a battery gains what its own panels make in the light at its
   tower, even if the tower is off or broken, and they make nothing at night. It pays for the load if
   its tower runs, and spills only what's over its capacity. No tower runs its battery below the
@@ -160,8 +185,8 @@ out. These hold for every call that returns a report.
   closed trail, or with nothing to reach.
 - **Links.** A link that isn't broken runs in the fastest mode that can stand that minute's fade on
   its own path, to within 0.001 dB, and is down only if none can.
-- **The other reports.** Each tower's flat and broken minutes, each link's faded and broken minutes,
-  and each repair's time and closed-trail minutes are those of the same season.
+- **The other reports.** Each tower's flat, broken and sleeping minutes, each link's faded and
+  broken minutes, and each repair's time and closed-trail minutes are those of the same season.
 
 A plan fails with a `BadPlan` only if it has the fault that's named, and no plan with such a fault
 gets a report. Every call ends, though nothing is proved about how soon.
@@ -173,9 +198,9 @@ each from a fresh start. src/remedies_rules.stet says what the remedies do.
   village had no chain, and would have had one with that remedy. Each village's lost minutes, and
   those beyond one relay, are exact too.
 - **Won once.** No figure is more than the village's lost minutes, less those beyond one relay.
-- **Real savings.** Run a season again with one tower on the mains, and each village saves exactly
-  that tower's power figure. No panels or battery there save more. Likewise, links that never fade
-  save exactly its dishes figure, and no radios save more.
+- **Real savings.** Run a season again with one tower on the mains and the same timers, and each
+  village saves exactly that tower's power figure. No panels or battery there save more. Likewise,
+  links that never fade save exactly its dishes figure, and no radios save more.
 - **Rankings.** Each has just the towers whose household-minutes aren't zero, once each and with
   that figure, most first, and with ties in the order of the list.
 - **Refusals.** It fails only if it has the fault that's named, and no call with such a fault gets
@@ -194,11 +219,13 @@ time and place, and take the rain, sunlight and fade that come back as given. Th
 - That the largest loss is listed first, and that an outage isn't split while its cause stays the
   same.
 - That listing the towers or links in another order changes no figure of what's won back.
+- That a network without timers gets the same answers as before there were any.
 - How long `compare_remedies` takes.
 - That a call doesn't panic, that impossible numbers from Rust are rejected, and the Rust planner.
 
 tests/model.tests also compares both calls' whole answers, for small random networks and seasons,
-with a slow and plain model. It shares the weather's formulas, which have tests of their own.
+with and without timers, against a slow and plain model. It shares the weather's formulas, which
+have tests of their own.
 
 ## What's checked at run time
 

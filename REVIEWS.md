@@ -1,0 +1,51 @@
+# Reviews
+
+## 2027-01-08, at 0e9cc46, after timers
+
+**No bug found.**
+
+### What was tried
+All of it went through the built crate, from a Rust caller that isn't committed.
+
+- **A second model.** 20,000 random plans were compared with a new, brute-force model that has its
+  own weather formulas. They had up to 8 towers and 3 days, with rings, parallel links, timers at
+  any minute, and tied breakdowns. Both calls' answers agreed, with four threads calling at once.
+- **One change at a time,** in the same plans. Reversing the towers, links and storms changed no
+  figure of what's won back, and putting a tower on the mains saved exactly its power figure.
+- **Before timers.** On 2,000 plans without timers, both calls gave the same answers as b9b262e.
+- **Edges.** Timers of 1 and 1,439 minutes, on each side of midnight; bad timers in both calls; sleep
+  that meets a flat battery or a breakdown; no towers; no minutes; and the largest tower id.
+- **Size.** 200 towers with up to 19,900 links, 1,000 towers for 10 days, a line of 50,000 for a few
+  minutes, a ten-year season, 100,000 storms and 2,000 breakdowns. Nothing panicked.
+- The README's example runs, and the demo prints the lines that the README quotes.
+
+### For the owner to decide
+None of these breaks a written rule, but each could mislead or hold up a planner.
+
+1. **The whole-relay figure can be far below what preventing a breakdown saves.** Take a link G–A,
+   with a village at A, and daylight from 06:00 to 18:00. G is at the base, and A is 480 minutes'
+   walk away. A breaks at minute 360, a landslide closes its trail for three days at 361, and G
+   breaks at 362. Each repair takes 30 minutes. The village loses 6,061 minutes, and the whole relay
+   at A wins back 2. Without A's breakdown it loses 30, since the technician isn't stuck on the
+   trail. You settled both rules behind this, but the README also called every remedy "a ceiling".
+2. **Planned sleep counts as much as a daytime outage in the rankings.** Take links G–A and G–B, with
+   one household at each, for one day. A sleeps from 23:00 to 05:00, and B is broken from 10:00 to
+   15:00. The whole-relay ranking puts A first, by 360 to 300, though all that it would do at A is
+   undo the timer. `compare_remedies` has no way to count just the waking hours.
+3. **A timer doesn't always wake its tower.** The ticket says that it does, "without waiting for more
+   charge", and NOTES.md makes an exception for a tower that went flat or broke. Take a tower at the
+   base with 200 W of panels, 400 Wh, a cutoff of 240 and a recovery charge of 600, which sleeps
+   from 23:00 to 05:00, with daylight from 04:00 to 18:00. A one-minute breakdown at 04:10 keeps it
+   off until 07:03. Those 123 minutes are blamed on a flat battery, which never fell below 400 Wh.
+   That follows from your rules on recovery, but you haven't been asked about it for timers.
+4. **Equal timers make the blame tie every night.** On a ring G–A–C–B–G, where A and B both sleep
+   from 23:00 to 05:00, all 360 of C's minutes go to whichever is listed first. You settled that
+   rule before timers, which make such ties routine.
+5. **The order of the links can change the time thirteenfold,** when many links differ in speed.
+   Take a wheel of 200 mains towers with the gateway at its hub, where spoke i has 1,000 − 4i Mbps
+   and the rim has 2,000. A dry season of 100 days takes 65 s with the spokes listed slowest first
+   and then the rim, and 5 s with that list reversed. The reports are equal. That's contrived, and
+   on random maps of 200 towers the order made at most a twofold difference.
+6. **A small, fast cell can miss a link,** as NOTES.md says. One that's 800 m wide and drifts 1 km a
+   minute dropped a link for a minute, and left no fade at all when it started 500 m further on.
+   The demo's cells are too wide and slow for that.

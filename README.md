@@ -143,8 +143,9 @@ tower wins back is *beyond one relay*.
   minutes, and two together may win minutes that neither wins alone.
 - **The technician's time isn't counted.** Really preventing a breakdown would also free the
   technician for other repairs, but here everything else stays as it was in each minute.
-- **A remedy is a ceiling.** Real panels, batteries or dishes may save less, so to value one, change
-  the network and simulate the same seasons again, as the demo does.
+- **Power and dishes are ceilings.** Real panels, batteries or dishes may save less, so to value
+  one, change the network and simulate the same seasons again, as the demo does. The whole relay
+  isn't a ceiling, since freeing the technician can save far more.
 
 With 200 towers and as many villages, the call took 1.3 to 2.9 times as long as simulating the same
 seasons, on lines, grids, stars and wheels. The worst that we could contrive took 3.4 times as long:
@@ -152,31 +153,31 @@ seasons, on lines, grids, stars and wheels. The worst that we could contrive too
 
 ## What's proved
 
-`simulate_season` is proved to return a report that tells every minute of the season that it was
-given. In each minute, each trail, each battery and the technician take exactly one step, under that
-minute's sky. src/history.stet has the rules of a minute, and proved.stet the harms that they rule
-out. These hold for every call that returns a report.
+These rules are proved for every minute of every report that `simulate_season` returns.
+src/history.stet and proved.stet state them exactly.
+
+The weather is only tested, for both calls: when and where each storm is, and how much rain, sun and
+fade there is. The rules say what follows from that weather.
 
 - **Service.** A village loses a minute exactly when no chain of powered towers and working links
   reaches the gateway during that minute. A minute is slow exactly when it has a chain, but none
   that's as fast as it needs, counting the uplink.
-- **Counted once.** It loses just that one minute, however many things are down. Its outages never
-  overlap, and cover exactly its lost minutes. Each cause has one loss, with all of that cause's
-  minutes.
-- **Fair blame.** An outage's tower or link was down during each of its minutes, in the way that it
-  says. It's the failure nearest the gateway, on one of the village's own chains, and no other chain
-  had fewer failures. Choosing between chains that tie is only tested.
-- **Recovery.** A solar tower starts the season shut down only if it's below its cutoff. One that
-  shut down restarts only at its recovery charge, even if it has slept since. A tower runs whenever
-  it may and can pay.
-- **Sleep.** In its timer's hours, a tower is on no working chain and draws nothing. It's asleep in
-  exactly those minutes, unless it's broken, so one without a timer never is. Going to sleep isn't a
-  shutdown, so a tower that was running wakes as soon as the hours end, if it can pay for that
-  minute and hasn't broken.
-- **No free energy.** Each minute, a battery gains what its own panels make in the light at its
-  tower, even if the tower is off or broken, and they make nothing at night. It pays for the load if
-  its tower runs, and spills only what's over its capacity. No tower runs its battery below the
-  cutoff, or ever uses more than its first charge and its panels gave it.
+- **Counted once.** A village loses a minute just once, however many things are down. Its outages
+  never overlap, and cover exactly its lost minutes. Its `losses` list each cause once, with all of
+  that cause's minutes.
+- **Fair blame.** The tower or link that's blamed for an outage was down throughout it, for the
+  reason given. It's the failure nearest the gateway, on whichever of the village's chains had the
+  fewest failures. Choosing between chains that tie is only tested.
+- **Recovery.** A solar tower that went flat, broke down or started the season below its cutoff
+  restarts only at its recovery charge, even if it has slept since. Apart from that wait, a tower
+  runs whenever it's awake, isn't broken and has the charge for that minute.
+- **Sleep.** In its timer's hours, a tower carries no traffic and draws nothing. It's asleep in
+  exactly those minutes, unless it's broken, and one without a timer never is. A tower that was
+  running wakes as soon as the hours end, if it has the charge for that minute and hasn't broken.
+- **No free energy.** Each minute, a battery gains what its own panels make, even if the tower is
+  off or broken, and they make nothing at night. It loses the load if its tower runs, and wastes
+  only what's over its capacity. No tower runs its battery below the cutoff, or ever uses more than
+  its first charge and its panels gave it.
 - **Safe trails.** From heavy rain on any of a trail's crossings until that crossing has drained,
   the technician doesn't move on that trail, and it's closed for no longer than that. The technician
   moves at walking pace, and walks and works only in daylight.
@@ -185,34 +186,36 @@ out. These hold for every call that returns a report.
   closed trail, or with nothing to reach.
 - **Links.** A link that isn't broken runs in the fastest mode that can stand that minute's fade on
   its own path, to within 0.001 dB, and is down only if none can.
-- **The other reports.** Each tower's flat, broken and sleeping minutes, each link's faded and
-  broken minutes, and each repair's time and closed-trail minutes are those of the same season.
+- **The other reports.** These figures are exact: each tower's flat, broken and sleeping minutes,
+  each link's faded and broken minutes, and each repair's time and closed-trail minutes.
 
-A plan fails with a `BadPlan` only if it has the fault that's named, and no plan with such a fault
-gets a report. Every call ends, though nothing is proved about how soon.
+Every answer from `compare_remedies` is proved to run each season afresh by those same rules, and to
+keep these too. src/remedies_rules.stet says exactly what the remedies do.
 
-`compare_remedies` is proved to count the minutes of the same kind of history, one for each season,
-each from a fresh start. src/remedies_rules.stet says what the remedies do.
-
-- **Winning back.** Each tower's, remedy's and village's figure is exactly the minutes in which the
-  village had no chain, and would have had one with that remedy. Each village's lost minutes, and
+- **Winning back.** A remedy's figure for a tower and a village is exactly the minutes that the
+  village lost, and wouldn't have lost with that remedy there. Each village's lost minutes, and
   those beyond one relay, are exact too.
 - **Won once.** No figure is more than the village's lost minutes, less those beyond one relay.
 - **Real savings.** Run a season again with one tower on the mains and the same timers, and each
   village saves exactly that tower's power figure. No panels or battery there save more. Likewise,
-  links that never fade save exactly its dishes figure, and no radios save more.
-- **Rankings.** Each has just the towers whose household-minutes aren't zero, once each and with
-  that figure, most first, and with ties in the order of the list.
-- **Refusals.** It fails only if it has the fault that's named, and no call with such a fault gets
-  an answer. Every call ends.
+  if none of a tower's links ever fades, each village saves exactly its dishes figure, and no radios
+  on those links save more.
+- **Rankings.** Each lists just the towers whose household-minutes aren't zero, once each and with
+  that figure, most first. Towers that tie keep the order of their list.
 
-The proofs stop at the weather's formulas. They show that each minute asks about the right storms,
-time and place, and take the rain, sunlight and fade that come back as given. They also assume that
-`Sky.rain_along` returns, as it must have for there to be a report.
+Two more things are proved of both calls:
+
+- **Refusals.** A `BadPlan` or a `BadComparison` names a fault that's really there, and no call with
+  such a fault gets an answer. Which is named when there are several isn't proved.
+- **Every call ends,** though nothing is proved about how soon, or that it doesn't end in a panic.
+
+The prover lists one assumption, that `Sky.rain_along`, a weather formula, doesn't panic or hang.
+That's true of any call that returns an answer.
 
 ## What's only tested
 
-- Where a storm is, how much rain, shade and fade it brings, and how strong the sun is by day.
+- When a storm starts and ends, where it is, how much rain, shade and fade it brings, and how strong
+  the sun is by day.
 - Which chain is blamed when several have equally few failures. That's compared with trying every
   chain of small random networks.
 - A tower's lowest charge, a link's slowed minutes and deepest fade, and `lost_hours`.

@@ -49,3 +49,54 @@ None of these breaks a written rule, but each could mislead or hold up a planner
 6. **A small, fast cell can miss a link,** as NOTES.md says. One that's 800 m wide and drifts 1 km a
    minute dropped a link for a minute, and left no fade at all when it started 500 m further on.
    The demo's cells are too wide and slow for that.
+
+## 2027-01-08, at e9e773d, a second look
+
+**No bug found.** The six points above still stand.
+
+### What was tried
+This looked where the review above didn't, from a Rust caller that isn't committed.
+
+- **The crate that ships.** `stet release` works as the README says. On 10,000 random plans, both
+  calls gave the same answers from it as from the `stet build` crate.
+- **The same weather, said another way,** in those plans: the map moved, turned and mirrored, links
+  turned round, modes shuffled and repeated, storms shuffled or split in two, and empty storms
+  added. No village's report changed. Rounding showed in three plans. Shuffled storms once moved a
+  lowest charge by a joule. With the map 2 million km from its origin, one lowest charge moved by
+  0.06 Wh and one repair by a minute, in plans where a storm's rim fell exactly on a place.
+- **Known answers.** In 3,000 plans, each link's fade matched 20,000 samples along its path, to
+  0.02 dB. In all 10,000, a season cut short gave the start of the full season's outages and repairs.
+- **Upgrades.** More panels, more battery, less load and wider margins, one at a time (point 1), and
+  the demo's recommendation in 40 monsoons (point 2).
+- **The Rust side.** 500,000 calls, most of them refused, left memory flat. 2,000 threads with 64 KiB
+  stacks, 100 to a batch, got the same report. The `borrowed` calls agree with the plain ones. A call
+  that's stopped by a memory limit does no harm to the next. Refusals of NaN, infinity and other bad
+  numbers name the item at fault.
+- **Other kinds of size,** each for 100 days. 5,000 villages, a backlog of 5,000 repairs, 50 crossings
+  on each trail, and 4.6 million outages each took under 12 s a call. 500 storms that all last the
+  whole season, over 50 towers, took 103 s, but that's no real weather. On 18 networks of 200 towers
+  that were built to slow it, `compare_remedies` took at most 3.5 times as long as simulating, which
+  is about what the README says.
+
+### For the owner to decide
+None of these breaks a written rule.
+
+1. **An upgrade can cost a village hours, and nothing warns of it.** Take a line G–A–B, with a
+   village at A and one at B, for 100 clear days with daylight from 06:00 to 18:00. G is on the
+   mains. A and B each have 80 W of panels, a load of 35 W, and a full battery of 1,200 Wh, with a
+   cutoff of 240 and a recovery charge of 600. With 90 W at A, A's village loses 25,103 minutes in
+   place of 37,973, but B's loses 45,713 in place of 37,973. A separate model agrees, since the two
+   relays no longer go flat together. The README says only that real panels "may save less" than the
+   power figure, which is 0 here for B's village. The demo prints only totals, so it doesn't show
+   that the battery it recommends costs Pipalbot 58 minutes in the third monsoon.
+2. **The demo's "Best for a budget" rests on an unstated choice.** Its battery at Chautara saves
+   84,577 household-hours for Rs 140,000, and panels there save 84,125 for Rs 60,000. Every battery
+   in the district has its cutoff at 20% and its recovery charge at 30%, but the enlarged one keeps
+   its old 360 and 540 Wh, which are 9% and 13%. At 20% and 30% it saves 70,968, and the panels win
+   clearly. Even as it is, the panels win in five of the next seven sets of five monsoons (seeds 6
+   to 40). The numbers are invented, but a planner may copy the method.
+3. **Service that's too slow to use counts for nothing in the rankings.** Take a 5 km link with the
+   demo's rain loss, and modes of 100 Mbps at 6 dB and 1 Mbps at 30 dB, under 50 mm an hour for a
+   day. A village that needs 50 Mbps is slow for all 1,440 minutes, and the dishes ranking is empty.
+   You asked for "any speed". Slow minutes can also be too few, as the README implies: ten villages
+   that each need 100 Mbps, behind one link of 100, are never slow.

@@ -103,7 +103,7 @@ pub fn rank(
 mod tests {
     use super::*;
     use crate::district::{self, km, CHAUTARA, KHARKA, THULO_LEKH};
-    use stet_monsoon::{Daylight, Storm};
+    use stet_monsoon::{Battery, Daylight, Storm};
 
     const ONE_EACH: [u32; 5] = [1; 5];
 
@@ -140,6 +140,28 @@ mod tests {
             [(battery, 2 * (2880 - 1645))]
         );
         assert_eq!(rank(&district::network(), &seasons, &ONE_EACH, 139_999).unwrap(), []);
+    }
+
+    #[test]
+    fn an_enlarged_battery_is_only_run_down_to_a_fifth() {
+        // At 35 W, the old battery's 960 Wh last 1,645 whole minutes, and the new one's 2,880 last
+        // 4,937.
+        let [season] = two_days(vec![Storm { duration: 7200, ..darkness_over_thulo_lekh() }]);
+        let seasons = [Season { minutes: 7200, ..season }];
+        let battery = Upgrade { tower: THULO_LEKH, work: Work::Battery };
+        for one_village in [[0, 0, 0, 1, 0], [0, 0, 0, 0, 1]] {
+            assert_eq!(
+                rank(&district::network(), &seasons, &one_village, u32::MAX).unwrap(),
+                [(battery, 3292)]
+            );
+        }
+
+        let improved = battery.apply(&district::network()).unwrap();
+        let Power::Solar(solar) = &improved.towers[THULO_LEKH].power else { panic!("it's solar") };
+        assert_eq!(
+            solar.battery,
+            Battery { capacity_wh: 3600, cutoff_wh: 720, recovery_wh: 1080, initial_wh: 3600 }
+        );
     }
 
     #[test]

@@ -57,6 +57,15 @@ impl Upgrade {
     }
 }
 
+/// Lists every upgrade that a network can have, with the network that it would make.
+fn improvements(network: &Network) -> impl Iterator<Item = (Upgrade, Network)> + '_ {
+    (0..network.towers.len())
+        .flat_map(|tower| {
+            [Work::Panels, Work::Battery, Work::Dishes].map(|work| Upgrade { tower, work })
+        })
+        .filter_map(|upgrade| Some((upgrade, upgrade.apply(network)?)))
+}
+
 fn lost_household_minutes(
     network: &Network,
     seasons: &[Season],
@@ -82,17 +91,13 @@ pub fn rank(
 ) -> Result<Vec<(Upgrade, i64)>, stet::Error<BadPlan>> {
     let baseline = lost_household_minutes(network, seasons, households)?;
     let mut ranking = Vec::new();
-    for tower in 0..network.towers.len() {
-        for work in [Work::Panels, Work::Battery, Work::Dishes] {
-            let upgrade = Upgrade { tower, work };
-            if upgrade.rupees() > budget_rupees {
-                continue;
-            }
-            let Some(improved) = upgrade.apply(network) else { continue };
-            let saved = baseline - lost_household_minutes(&improved, seasons, households)?;
-            if saved > 0 {
-                ranking.push((upgrade, saved));
-            }
+    for (upgrade, improved) in improvements(network) {
+        if upgrade.rupees() > budget_rupees {
+            continue;
+        }
+        let saved = baseline - lost_household_minutes(&improved, seasons, households)?;
+        if saved > 0 {
+            ranking.push((upgrade, saved));
         }
     }
     ranking.sort_by_key(|&(upgrade, saved)| (Reverse(saved), upgrade.rupees()));
@@ -162,6 +167,27 @@ mod tests {
             solar.battery,
             Battery { capacity_wh: 3600, cutoff_wh: 720, recovery_wh: 1080, initial_wh: 3600 }
         );
+    }
+
+    fn batteries(network: &Network) -> impl Iterator<Item = &Battery> {
+        network.towers.iter().filter_map(|tower| match &tower.power {
+            Power::Solar(solar) => Some(&solar.battery),
+            Power::Mains => None,
+        })
+    }
+
+    #[test]
+    fn after_any_two_upgrades_every_battery_has_the_same_limits_and_starts_full() {
+        let district = district::network();
+        let once: Vec<_> = improvements(&district).map(|(_, network)| network).collect();
+        let twice: Vec<_> = once.iter().flat_map(improvements).map(|(_, next)| next).collect();
+        assert!(!twice.is_empty());
+        for battery in [district].iter().chain(&once).chain(&twice).flat_map(batteries) {
+            let hundredfold =
+                [battery.cutoff_wh, battery.recovery_wh, battery.initial_wh].map(|wh| wh * 100);
+            let limits = [20, 30, 100].map(|percent| percent * battery.capacity_wh);
+            assert_eq!(hundredfold, limits, "{battery:?}");
+        }
     }
 
     #[test]

@@ -22,6 +22,8 @@ None.
 9. **Any order.** Listing the towers or links in another order changes no figure of what's won back.
 10. **Sleep.** A tower never carries traffic or draws power during its timer's hours.
 11. **No timer, no change.** A network without timers gets the same answers as before timers.
+12. **Same limits.** The demo values an upgrade under the same battery limits as the rest of the
+    district.
 
 ## Other rules
 - Equipment fails only when the planner says. It lists the breakdowns along with its invented

@@ -26,7 +26,10 @@ upgrades by the household-hours that they save in the same five:
     …
       1033.8 h  Pipalbot, of 1761.5 h without service
     …
-    Best for a budget of Rs 150000: 2.4 kWh more battery at Chautara
+    Best for a budget of Rs 150000: 300 W more panels at Chautara
+
+An enlarged battery is valued like every other in the district: its cutoff is at 20% of its new
+capacity, its recovery charge is at 30%, and it starts full.
 
 `sh test/hosts.sh` runs the Rust tests, and `sh slow/speed.sh` times the two calls.
 

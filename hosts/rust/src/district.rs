@@ -28,14 +28,18 @@ pub fn km(east: i32, north: i32) -> Point {
     Point { east_m: east * 1000, north_m: north * 1000 }
 }
 
-fn solar(panel_watts: u32, load_watts: u32, capacity_wh: u32) -> Power {
-    let battery = Battery {
+/// Every battery in the district shuts its tower down at 20%, restarts it at 30%, and starts full.
+pub fn battery(capacity_wh: u32) -> Battery {
+    Battery {
         capacity_wh,
         cutoff_wh: capacity_wh / 5,
         recovery_wh: capacity_wh * 3 / 10,
         initial_wh: capacity_wh,
-    };
-    Power::Solar(Solar { panel_watts, load_watts, battery })
+    }
+}
+
+fn solar(panel_watts: u32, load_watts: u32, capacity_wh: u32) -> Power {
+    Power::Solar(Solar { panel_watts, load_watts, battery: battery(capacity_wh) })
 }
 
 fn tower(place: Point, power: Power, walk_minutes: u32, crossings: Vec<Crossing>) -> Tower {

@@ -1,6 +1,6 @@
 //! Prices the ways to improve one relay, and ranks them by the service that they save.
 
-use crate::district::TOWER_NAMES;
+use crate::district::{self, TOWER_NAMES};
 use std::cmp::Reverse;
 use stet_monsoon::{simulate_season, stet, BadPlan, Network, Power, Season};
 
@@ -41,10 +41,7 @@ impl Upgrade {
         let Power::Solar(solar) = &mut network.towers[self.tower].power else { return None };
         match self.work {
             Work::Panels => solar.panel_watts += 300,
-            Work::Battery => {
-                solar.battery.capacity_wh += 2400;
-                solar.battery.initial_wh += 2400;
-            }
+            Work::Battery => solar.battery = district::battery(solar.battery.capacity_wh + 2400),
             Work::Dishes => {
                 for link in &mut network.links {
                     if link.from == self.tower || link.to == self.tower {
@@ -107,7 +104,7 @@ pub fn rank(
 #[cfg(test)]
 mod tests {
     use super::*;
-    use crate::district::{self, km, CHAUTARA, KHARKA, THULO_LEKH};
+    use crate::district::{km, CHAUTARA, KHARKA, THULO_LEKH};
     use stet_monsoon::{Battery, Daylight, Storm};
 
     const ONE_EACH: [u32; 5] = [1; 5];

@@ -92,6 +92,8 @@ Household-hours saved in a monsoon, averaged over 5
     9735 h  Rs  60000  300 W more panels at Thulo Lekh
     6120 h  Rs 140000  2.4 kWh more battery at Thulo Lekh
     4716 h  Rs 140000  2.4 kWh more battery at Kot Danda
+                       but Dandagaun loses 8.6 h more
+                       but Tatopani loses 9.6 h more
      233 h  Rs  90000  6 dB larger dishes at Kot Danda
      198 h  Rs  90000  6 dB larger dishes at Thulo Lekh
      189 h  Rs  90000  6 dB larger dishes at Chautara

@@ -5,6 +5,7 @@ mod upgrades;
 mod weather;
 
 use std::error::Error;
+use std::io::{stdout, Write};
 use stet_monsoon::{compare_remedies, simulate_season, Network, Season};
 
 const BUDGET_RUPEES: u32 = 150_000;
@@ -16,7 +17,7 @@ fn main() -> Result<(), Box<dyn Error>> {
         (1..=MONSOONS).map(|seed| weather::monsoon(&network, seed)).collect();
     print_losses(&network, &seasons[0])?;
     print_remedies(&network, &seasons)?;
-    print_upgrades(&network, &seasons)
+    write_upgrades(&mut stdout(), &network, &seasons, &district::HOUSEHOLDS)
 }
 
 fn hours(minutes: i64) -> f64 {
@@ -63,19 +64,24 @@ fn print_remedies(network: &Network, seasons: &[Season]) -> Result<(), Box<dyn E
     Ok(())
 }
 
-fn print_upgrades(network: &Network, seasons: &[Season]) -> Result<(), Box<dyn Error>> {
-    let ranking = upgrades::rank(network, seasons, &district::HOUSEHOLDS, BUDGET_RUPEES)?;
+fn write_upgrades(
+    out: &mut impl Write,
+    network: &Network,
+    seasons: &[Season],
+    households: &[u32],
+) -> Result<(), Box<dyn Error>> {
+    let ranking = upgrades::rank(network, seasons, households, BUDGET_RUPEES)?;
     let Some((best, _)) = ranking.first() else {
-        println!("\nNo upgrade within the budget would help.");
+        writeln!(out, "\nNo upgrade within the budget would help.")?;
         return Ok(());
     };
 
-    println!("\nHousehold-hours saved in a monsoon, averaged over {}\n", seasons.len());
+    writeln!(out, "\nHousehold-hours saved in a monsoon, averaged over {}\n", seasons.len())?;
     for &(upgrade, minutes) in &ranking {
         let saved = hours(minutes) / seasons.len() as f64;
-        println!("{saved:8.0} h  Rs {:6}  {}", upgrade.rupees(), upgrade.describe());
+        writeln!(out, "{saved:8.0} h  Rs {:6}  {}", upgrade.rupees(), upgrade.describe())?;
     }
-    println!("\nBest for a budget of Rs {BUDGET_RUPEES}: {}", best.describe());
+    writeln!(out, "\nBest for a budget of Rs {BUDGET_RUPEES}: {}", best.describe())?;
     Ok(())
 }
 
@@ -84,6 +90,7 @@ mod tests {
     use super::*;
     use district::{CHAUTARA, DEURALI, KOT_DANDA, THULO_LEKH};
     use stet_monsoon::{Cause, Power, RemedyReport, Timer};
+    use weather::Dice;
 
     fn ranking(report: &RemedyReport) -> Vec<(usize, i128)> {
         report.ranking.iter().map(|standing| (standing.tower, standing.household_minutes)).collect()
@@ -142,5 +149,62 @@ mod tests {
                 assert!(loss.minutes <= down, "{loss:?}");
             }
         }
+    }
+
+    /// Draws a district whose relays often go flat, two short seasons, and its households.
+    fn struggling_district(seed: u64) -> (Network, [Season; 2], [u32; 5]) {
+        let (mut dice, mut network) = (Dice(seed), district::network());
+        for tower in &mut network.towers {
+            if let Power::Solar(solar) = &mut tower.power {
+                solar.panel_watts = dice.between(40, 120);
+                solar.battery = district::battery(dice.between(100, 600));
+            }
+        }
+        let seasons = [2 * seed, 2 * seed + 1]
+            .map(|seed| Season { minutes: 8 * 1440, ..weather::monsoon(&network, seed) });
+        (network, seasons, [(); 5].map(|_| dice.between(0, 3).pow(4)))
+    }
+
+    /// Returns what has to be said of the villages that lose more in `after` than in `before`.
+    fn warnings(before: &Network, after: &Network, seasons: &[Season; 2]) -> Vec<String> {
+        let mut extra_minutes = [0; 5];
+        for season in seasons {
+            let [old, new] = [before, after].map(|each| simulate_season(each, season).unwrap());
+            for (id, extra) in extra_minutes.iter_mut().enumerate() {
+                *extra += new.villages[id].lost_minutes - old.villages[id].lost_minutes;
+            }
+        }
+        (district::VILLAGES.iter().zip(extra_minutes).filter(|&(_, extra)| extra > 0))
+            .map(|((name, _), extra)| {
+                format!("but {name} loses {:.1} h more", extra as f64 / 120.0)
+            })
+            .collect()
+    }
+
+    #[test]
+    fn wherever_an_upgrade_is_printed_just_the_villages_that_it_costs_are_named_under_it() {
+        let (mut harmless, mut harmful, mut harmful_and_best) = (0, 0, 0);
+        for seed in 0..16 {
+            let (network, seasons, households) = struggling_district(seed);
+            let mut out = Vec::new();
+            write_upgrades(&mut out, &network, &seasons, &households).unwrap();
+            let printed = String::from_utf8(out).unwrap();
+            let lines: Vec<&str> = printed.lines().map(str::trim).collect();
+
+            for (upgrade, improved) in upgrades::improvements(&network) {
+                for at in (0..lines.len()).filter(|&at| lines[at].ends_with(&upgrade.describe())) {
+                    let below = lines[at + 1..].iter().copied();
+                    let named: Vec<_> = below.take_while(|line| line.starts_with("but")).collect();
+                    let expected = warnings(&network, &improved, &seasons);
+                    assert_eq!(named, expected, "seed {seed}, under {:?}", lines[at]);
+                    match (named.is_empty(), lines[at].starts_with("Best")) {
+                        (true, _) => harmless += 1,
+                        (false, false) => harmful += 1,
+                        (false, true) => harmful_and_best += 1,
+                    }
+                }
+            }
+        }
+        assert!(harmless > 0 && harmful > 0 && harmful_and_best > 0, "the draws are too tame");
     }
 }

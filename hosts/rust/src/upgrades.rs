@@ -55,7 +55,7 @@ impl Upgrade {
 }
 
 /// Lists every upgrade that a network can have, with the network that it would make.
-fn improvements(network: &Network) -> impl Iterator<Item = (Upgrade, Network)> + '_ {
+pub fn improvements(network: &Network) -> impl Iterator<Item = (Upgrade, Network)> + '_ {
     (0..network.towers.len())
         .flat_map(|tower| {
             [Work::Panels, Work::Battery, Work::Dishes].map(|work| Upgrade { tower, work })

@@ -7,10 +7,10 @@ pub const DAYS: u32 = 100;
 const MINUTES: u32 = DAYS * 1440;
 
 /// A linear congruential generator, which saves the planner a dependency.
-struct Dice(u64);
+pub struct Dice(pub u64);
 
 impl Dice {
-    fn between(&mut self, low: u32, high: u32) -> u32 {
+    pub fn between(&mut self, low: u32, high: u32) -> u32 {
         self.0 = self.0.wrapping_mul(6364136223846793005).wrapping_add(1442695040888963407);
         low + (self.0 >> 33) as u32 % (high - low + 1)
     }

@@ -24,6 +24,8 @@ None.
 11. **No timer, no change.** A network without timers gets the same answers as before timers.
 12. **Same limits.** The demo values an upgrade under the same battery limits as the rest of the
     district.
+13. **No hidden losers.** The demo never lists an upgrade without naming the villages that it leaves
+    worse off.
 
 ## Other rules
 - Equipment fails only when the planner says. It lists the breakdowns along with its invented
@@ -92,3 +94,9 @@ None.
 - A village may have no households. Its minutes are still given.
 - The network is checked first, even with no seasons, then the number of households, and then each
   season in order. Seasons are numbered from 0, as everything else is.
+
+### The demo
+- An upgrade leaves a village worse off if it loses more minutes with it than without, over all the
+  monsoons together. It's named, in the district's order, even if it has no households or its extra
+  hours round to 0.0.
+- Those villages are named again under the best upgrade for the budget, if it has any.

@@ -13,7 +13,8 @@ improving each relay would win back.
 
 The planner in hosts/rust keeps an invented district's map, costs and weather. It prints what each
 village loses in one monsoon, and what each remedy would win back in five. Then it ranks the priced
-upgrades by the household-hours that they save in the same five:
+upgrades by the net household-hours that they save in the same five. Under each, it names every
+village that would be worse off, with the extra hours that it would lose in an average monsoon:
 
     Besigaun: 154.7 h without service, 1.5 h slow
        144.9 h  flat battery at Deurali
@@ -25,6 +26,10 @@ upgrades by the household-hours that they save in the same five:
       198802 h  Deurali
     …
       1033.8 h  Pipalbot, of 1761.5 h without service
+    …
+        4716 h  Rs 140000  2.4 kWh more battery at Kot Danda
+                           but Dandagaun loses 8.6 h more
+                           but Tatopani loses 9.6 h more
     …
     Best for a budget of Rs 150000: 300 W more panels at Chautara
 

@@ -5,8 +5,9 @@ mod upgrades;
 mod weather;
 
 use std::error::Error;
-use std::io::{stdout, Write};
+use std::io::{self, stdout, Write};
 use stet_monsoon::{compare_remedies, simulate_season, Network, Season};
+use upgrades::Valuation;
 
 const BUDGET_RUPEES: u32 = 150_000;
 const MONSOONS: u64 = 5;
@@ -71,17 +72,29 @@ fn write_upgrades(
     households: &[u32],
 ) -> Result<(), Box<dyn Error>> {
     let ranking = upgrades::rank(network, seasons, households, BUDGET_RUPEES)?;
-    let Some((best, _)) = ranking.first() else {
+    let Some(best) = ranking.first() else {
         writeln!(out, "\nNo upgrade within the budget would help.")?;
         return Ok(());
     };
 
     writeln!(out, "\nHousehold-hours saved in a monsoon, averaged over {}\n", seasons.len())?;
-    for &(upgrade, minutes) in &ranking {
-        let saved = hours(minutes) / seasons.len() as f64;
-        writeln!(out, "{saved:8.0} h  Rs {:6}  {}", upgrade.rupees(), upgrade.describe())?;
+    for valuation in &ranking {
+        let saved = hours(valuation.household_minutes) / seasons.len() as f64;
+        write!(out, "{saved:8.0} h  Rs {:6}  ", valuation.upgrade.rupees())?;
+        write_upgrade(out, valuation, seasons.len())?;
     }
-    writeln!(out, "\nBest for a budget of Rs {BUDGET_RUPEES}: {}", best.describe())?;
+    write!(out, "\nBest for a budget of Rs {BUDGET_RUPEES}: ")?;
+    Ok(write_upgrade(out, best, seasons.len())?)
+}
+
+/// Ends a line with an upgrade, and names under it each village that it leaves worse off.
+fn write_upgrade(out: &mut impl Write, valuation: &Valuation, monsoons: usize) -> io::Result<()> {
+    writeln!(out, "{}", valuation.upgrade.describe())?;
+    for &(village, minutes) in &valuation.worse_off {
+        let (name, _) = district::VILLAGES[village];
+        let extra = hours(minutes) / monsoons as f64;
+        writeln!(out, "{:23}but {name} loses {extra:.1} h more", "")?;
+    }
     Ok(())
 }
 

@@ -63,51 +63,76 @@ pub fn improvements(network: &Network) -> impl Iterator<Item = (Upgrade, Network
         .filter_map(|upgrade| Some((upgrade, upgrade.apply(network)?)))
 }
 
-fn lost_household_minutes(
-    network: &Network,
-    seasons: &[Season],
-    households: &[u32],
-) -> Result<i64, stet::Error<BadPlan>> {
-    let mut total = 0;
-    for season in seasons {
-        let report = simulate_season(network, season)?;
-        for (id, village) in report.villages.iter().enumerate() {
-            total += village.lost_minutes * i64::from(households[id]);
-        }
-    }
-    Ok(total)
+/// What an upgrade would do, over all the seasons together.
+#[derive(Debug)]
+pub struct Valuation {
+    pub upgrade: Upgrade,
+    /// What it saves the whole district, less what it costs any village.
+    pub household_minutes: i64,
+    /// The villages that it leaves worse off, in order, each with the extra minutes that it loses.
+    pub worse_off: Vec<(usize, i64)>,
 }
 
-/// Returns each affordable upgrade that helps, best first, with the household-minutes that it saves
-/// over all the seasons. Each one is simulated, since it may fall short of a remedy.
+/// Returns the minutes that each village loses, over all the seasons.
+fn lost_minutes(network: &Network, seasons: &[Season]) -> Result<Vec<i64>, stet::Error<BadPlan>> {
+    let mut totals = vec![0; network.villages.len()];
+    for season in seasons {
+        for (total, village) in totals.iter_mut().zip(simulate_season(network, season)?.villages) {
+            *total += village.lost_minutes;
+        }
+    }
+    Ok(totals)
+}
+
+/// Values each affordable upgrade that helps the district as a whole, best first. Each one is
+/// simulated, since it may fall short of a remedy, or even cost a village hours.
 pub fn rank(
     network: &Network,
     seasons: &[Season],
     households: &[u32],
     budget_rupees: u32,
-) -> Result<Vec<(Upgrade, i64)>, stet::Error<BadPlan>> {
-    let baseline = lost_household_minutes(network, seasons, households)?;
+) -> Result<Vec<Valuation>, stet::Error<BadPlan>> {
+    let baseline = lost_minutes(network, seasons)?;
     let mut ranking = Vec::new();
     for (upgrade, improved) in improvements(network) {
         if upgrade.rupees() > budget_rupees {
             continue;
         }
-        let saved = baseline - lost_household_minutes(&improved, seasons, households)?;
-        if saved > 0 {
-            ranking.push((upgrade, saved));
+        let mut valuation = Valuation { upgrade, household_minutes: 0, worse_off: vec![] };
+        for (village, lost) in lost_minutes(&improved, seasons)?.into_iter().enumerate() {
+            let saved = baseline[village] - lost;
+            valuation.household_minutes += saved * i64::from(households[village]);
+            if saved < 0 {
+                valuation.worse_off.push((village, -saved));
+            }
+        }
+        if valuation.household_minutes > 0 {
+            ranking.push(valuation);
         }
     }
-    ranking.sort_by_key(|&(upgrade, saved)| (Reverse(saved), upgrade.rupees()));
+    ranking.sort_by_key(|each| (Reverse(each.household_minutes), each.upgrade.rupees()));
     Ok(ranking)
 }
 
 #[cfg(test)]
 mod tests {
     use super::*;
-    use crate::district::{km, CHAUTARA, KHARKA, THULO_LEKH};
+    use crate::district::{km, CHAUTARA, KHARKA, KOT_DANDA, THULO_LEKH};
+    use crate::weather;
     use stet_monsoon::{Battery, Daylight, Storm};
 
     const ONE_EACH: [u32; 5] = [1; 5];
+
+    /// Returns the ranked upgrades, with the household-minutes that each saves.
+    fn savings(
+        network: &Network,
+        seasons: &[Season],
+        households: &[u32],
+        budget_rupees: u32,
+    ) -> Vec<(Upgrade, i64)> {
+        let ranking = rank(network, seasons, households, budget_rupees).unwrap();
+        ranking.iter().map(|each| (each.upgrade, each.household_minutes)).collect()
+    }
 
     fn two_days(storms: Vec<Storm>) -> [Season; 1] {
         let daylight = Daylight { sunrise: 360, sunset: 1080 };
@@ -129,7 +154,7 @@ mod tests {
 
     #[test]
     fn nothing_is_worth_buying_for_fine_weather() {
-        assert_eq!(rank(&district::network(), &two_days(vec![]), &ONE_EACH, u32::MAX).unwrap(), []);
+        assert_eq!(savings(&district::network(), &two_days(vec![]), &ONE_EACH, u32::MAX), []);
     }
 
     #[test]
@@ -138,10 +163,10 @@ mod tests {
         let seasons = two_days(vec![darkness_over_thulo_lekh()]);
         let battery = Upgrade { tower: THULO_LEKH, work: Work::Battery };
         assert_eq!(
-            rank(&district::network(), &seasons, &ONE_EACH, 140_000).unwrap(),
+            savings(&district::network(), &seasons, &ONE_EACH, 140_000),
             [(battery, 2 * (2880 - 1645))]
         );
-        assert_eq!(rank(&district::network(), &seasons, &ONE_EACH, 139_999).unwrap(), []);
+        assert_eq!(savings(&district::network(), &seasons, &ONE_EACH, 139_999), []);
     }
 
     #[test]
@@ -153,7 +178,7 @@ mod tests {
         let battery = Upgrade { tower: THULO_LEKH, work: Work::Battery };
         for one_village in [[0, 0, 0, 1, 0], [0, 0, 0, 0, 1]] {
             assert_eq!(
-                rank(&district::network(), &seasons, &one_village, u32::MAX).unwrap(),
+                savings(&district::network(), &seasons, &one_village, u32::MAX),
                 [(battery, 3292)]
             );
         }
@@ -193,11 +218,11 @@ mod tests {
         // 400 in this light, so they just delay its shutdown. A larger battery prevents it.
         let gloom = Storm { shade_percent: 95, ..darkness_over_thulo_lekh() };
         let (network, seasons) = (district::network(), two_days(vec![gloom]));
-        let ranking = rank(&network, &seasons, &ONE_EACH, u32::MAX).unwrap();
+        let ranking = savings(&network, &seasons, &ONE_EACH, u32::MAX);
         let [(best, most), (second, less)] = ranking[..] else { panic!("got {ranking:?}") };
         assert_eq!(best, Upgrade { tower: THULO_LEKH, work: Work::Battery });
         assert_eq!(second, Upgrade { tower: THULO_LEKH, work: Work::Panels });
-        assert_eq!(most, lost_household_minutes(&network, &seasons, &ONE_EACH).unwrap());
+        assert_eq!(most, lost_minutes(&network, &seasons).unwrap().iter().sum::<i64>());
         assert!(less < most);
     }
 
@@ -209,7 +234,7 @@ mod tests {
         let seasons = two_days(vec![darkness_over_thulo_lekh(), dark_town]);
         let battery = |tower| Upgrade { tower, work: Work::Battery };
         assert_eq!(
-            rank(&district::network(), &seasons, &[0, 0, 100, 7, 3], 140_000).unwrap(),
+            savings(&district::network(), &seasons, &[0, 0, 100, 7, 3], 140_000),
             [(battery(CHAUTARA), 100 * (2880 - 2468)), (battery(THULO_LEKH), 10 * (2880 - 1645))]
         );
     }
@@ -226,8 +251,26 @@ mod tests {
             ..darkness_over_thulo_lekh()
         };
         assert_eq!(
-            rank(&district::network(), &two_days(vec![rain]), &ONE_EACH, u32::MAX).unwrap(),
+            savings(&district::network(), &two_days(vec![rain]), &ONE_EACH, u32::MAX),
             [THULO_LEKH, KHARKA].map(|tower| (Upgrade { tower, work: Work::Dishes }, 60))
         );
+    }
+
+    #[test]
+    fn a_village_is_worse_off_by_what_it_loses_over_all_the_monsoons_together() {
+        let network = district::network();
+        let seasons: Vec<_> = (1..=5).map(|seed| weather::monsoon(&network, seed)).collect();
+        let extra_minutes = |tower, seasons: &[Season], village: usize| {
+            let improved = Upgrade { tower, work: Work::Battery }.apply(&network).unwrap();
+            lost_minutes(&improved, seasons).unwrap()[village]
+                - lost_minutes(&network, seasons).unwrap()[village]
+        };
+        let (pipalbot, dandagaun, tatopani) = (1, 3, 4);
+        assert_eq!(extra_minutes(KOT_DANDA, &seasons, dandagaun), 2577);
+        assert_eq!(extra_minutes(KOT_DANDA, &seasons, tatopani), 2877);
+
+        // So the demo doesn't name Pipalbot.
+        assert_eq!(extra_minutes(CHAUTARA, &seasons[2..3], pipalbot), 58);
+        assert_eq!(extra_minutes(CHAUTARA, &seasons, pipalbot), -409);
     }
 }

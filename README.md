@@ -151,13 +151,29 @@ tower wins back is *beyond one relay*.
   minutes, and two together may win minutes that neither wins alone.
 - **The technician's time isn't counted.** Really preventing a breakdown would also free the
   technician for other repairs, but here everything else stays as it was in each minute.
-- **Power and dishes are ceilings.** Real panels, batteries or dishes may save less, so to value
-  one, change the network and simulate the same seasons again, as the demo does. The whole relay
-  isn't a ceiling, since freeing the technician can save far more.
+- **Power and dishes are ceilings.** Real panels, batteries or dishes may save less, and more panels
+  or battery can even cost a village hours, as the next section shows. The whole relay isn't a
+  ceiling, since freeing the technician can save far more.
 
 With 200 towers and as many villages, the call took 1.3 to 2.9 times as long as simulating the same
 seasons, on lines, grids, stars and wheels. The worst that we could contrive took 3.4 times as long:
 198 flat relays side by side, any of which would bring back all 200 villages.
+
+## An upgrade can cost a village hours
+
+More panels or battery change when a relay goes flat and when it restarts. A village behind two
+relays that go flat together loses those minutes once. Improve one of them, and they fall out of
+step, so the village can be cut off by each in turn. A larger battery with a higher recovery charge
+also takes longer to restart once it's flat.
+
+Take a line G–A–B for 100 clear days, with daylight from 06:00 to 18:00. The gateway G is on the
+mains. A and B each serve a village, and have 80 W of panels, a load of 35 W and a full battery of
+1,200 Wh, with a cutoff of 240 and a recovery charge of 600. Each village loses 37,973 minutes. With
+90 W at A, its village loses 25,103, but B's loses 45,713.
+
+The remedies' figures never show such a loss, and a total can hide it. So to value an upgrade,
+change the network, simulate the same seasons again, and **compare village by village,** as the demo
+does.
 
 ## What's proved
 

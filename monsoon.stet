@@ -8,7 +8,8 @@ import ./src/plan { BadPlan, Network, Season }
 import ./src/simulation { Report, Simulation }
 
 // Takes a network through a season, a minute at a time. Nothing is random, so to value an upgrade,
-// change the network and run the same season again.
+// change the network and run the same season again. Compare village by village, since more panels
+// or battery can cost one hours, if relays that went flat together then do so in turn.
 export fn simulate_season(network: Network, season: Season) -> Report fails BadPlan {
   // The report tells what happened in every minute of this season, by the rules in history.stet.
   claim if succeeds {

@@ -285,3 +285,77 @@ fn comparing_takes_at_most_three_times_as_long_as_simulating() {
         assert!(times <= 3.0);
     }
 }
+
+/// Towers on the mains, placed as in a chain, and joined by links of these speeds.
+fn mesh(count: usize, links: impl IntoIterator<Item = (usize, usize, u32)>) -> Network {
+    let mut network = Network { uplink_mbps: 5000, ..chain(count) };
+    network.towers.iter_mut().for_each(|tower| tower.power = Power::Mains);
+    let rain_loss = network.links[0].radio.rain_loss;
+    let link = |(from, to, mbps)| {
+        let modes = vec![Mode { mbps, margin_db: 30.0 }];
+        Link { from, to, radio: Radio { rain_loss, modes } }
+    };
+    Network { links: links.into_iter().map(link).collect(), ..network }
+}
+
+/// Spokes that are listed slowest first and then a fast rim, and the same with that list reversed.
+fn wheel_both_ways() -> [Network; 2] {
+    let spokes = (1..200).rev().map(|tower| (0, tower, 1000 - 4 * tower as u32));
+    let links = spokes.chain((1..199).map(|tower| (tower, tower + 1, 2000)));
+    [mesh(200, links.clone()), mesh(200, links.rev())]
+}
+
+#[test]
+fn every_tower_of_a_wheel_gets_its_fastest_spoke_whichever_is_listed_first() {
+    for (needs_mbps, slow_minutes) in [(996, 0), (997, 10 * 1440)] {
+        let [listed, reversed] = wheel_both_ways().map(|mut wheel| {
+            wheel.villages.iter_mut().for_each(|village| village.needs_mbps = needs_mbps);
+            simulate_season(&wheel, &season(10, vec![])).unwrap().villages
+        });
+        assert_eq!(listed, reversed);
+        assert!(listed.iter().all(|village| village.lost_minutes == 0));
+        assert_eq!(listed[0].slow_minutes, 0);
+        assert!(listed[1..].iter().all(|village| village.slow_minutes == slow_minutes));
+    }
+}
+
+/// Times both calls on each of a network's orders, in dry weather and in rain that comes and goes
+/// every minute, and returns the most that one order took as a multiple of another.
+fn worst_ratio(orders: &[Network], rained_on: u32) -> f64 {
+    let dry = Season { minutes: 120, ..season(0, vec![]) };
+    let shower = |n: u32| Storm { duration: 1, ..cloudburst(rained_on, 2 * n) };
+    let wet = Season { storms: (0..60).map(shower).collect(), ..dry.clone() };
+    let households = vec![1; orders[0].villages.len()];
+    let calls: [&dyn Fn(&Network, &[Season; 1]); 2] = [
+        &|network, seasons| drop(simulate_season(network, &seasons[0]).unwrap()),
+        &|network, seasons| drop(compare_remedies(network, seasons, &households).unwrap()),
+    ];
+
+    let mut worst: f64 = 1.0;
+    for seasons in [[dry], [wet]] {
+        for call in calls {
+            let mut times = vec![Duration::MAX; orders.len()];
+            for _ in 0..20 {
+                for (network, fastest) in orders.iter().zip(&mut times) {
+                    let start = Instant::now();
+                    call(network, &seasons);
+                    *fastest = start.elapsed().min(*fastest);
+                }
+            }
+            times.sort();
+            worst = worst.max(times[times.len() - 1].as_secs_f64() / times[0].as_secs_f64());
+        }
+    }
+    worst
+}
+
+#[test]
+#[ignore = "it needs a quiet machine, so slow/speed.sh runs it"]
+fn a_wheel_takes_at_most_twice_as_long_with_its_links_reversed() {
+    // The first rain drops every spoke, and the second just the last tower's links.
+    for rained_on in [0, 198] {
+        let times = worst_ratio(&wheel_both_ways(), rained_on);
+        println!("one order of the wheel took {times:.1} times as long as the other");
+        assert!(times <= 2.0);
+    }
+}

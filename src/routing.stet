@@ -133,6 +133,9 @@ pub fn Mesh.route(self, now: Conditions) -> List<Service> {
     if service is :cut_off(_, cause) { now.shows(cause) and @is_responsible(now, tower, cause) }
   }
 
+  // No tower's links are gone through again and again, whatever order they're listed in.
+  claim Mesh.offer.calls.size <= @links_at.size
+
   proof chain_exists(self, now, Chain { towers: [@gateway] }, @gateway, @uplink)
   proof way_exists(self, now, Way { links: [] }, @gateway)
   var best = List.filled(@links_at.size, Service.isolated)

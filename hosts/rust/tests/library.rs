@@ -359,3 +359,36 @@ fn a_wheel_takes_at_most_twice_as_long_with_its_links_reversed() {
         assert!(times <= 2.0);
     }
 }
+
+#[test]
+#[ignore = "it needs a quiet machine, so slow/speed.sh runs it"]
+fn no_order_of_a_random_networks_links_takes_twice_as_long_as_another() {
+    let mut state = 1_u64;
+    let mut below = |limit: usize| {
+        state = state.wrapping_mul(6364136223846793005).wrapping_add(1442695040888963407);
+        (state >> 33) as usize % limit
+    };
+    for _ in 0..30 {
+        // A fast line, with slower shortcuts from its first towers. Some join the same two towers.
+        let count = 3 + below(198);
+        let (hubs, speeds) = (1 + below(count - 1) / (1 + below(count)), 1 + below(1000));
+        let mut links: Vec<_> = (1..count).map(|tower| (tower - 1, tower, 2000)).collect();
+        for _ in 0..below(600) {
+            let from = below(hubs);
+            links.push((from, from + 1 + below(count - from - 1), 1 + below(speeds) as u32));
+        }
+
+        let mut orders = vec![];
+        for order in 0..3 {
+            links.sort_by_cached_key(|&(_, to, mbps)| [mbps as usize, to, below(1 << 30)][order]);
+            orders.push(mesh(count, links.iter().copied()));
+            orders.push(mesh(count, links.iter().copied().rev()));
+        }
+        let times = worst_ratio(&orders, below(count - 1) as u32);
+        println!(
+            "{count} towers and {} links: one order took {times:.1} times another",
+            links.len()
+        );
+        assert!(times <= 2.0);
+    }
+}

@@ -26,6 +26,8 @@ None.
     district.
 13. **No hidden losers.** The demo never lists an upgrade without naming the villages that it leaves
     worse off.
+14. **Any order, same time.** No order of a network's links takes more than about twice as long as
+    another, in either call and in any weather.
 
 ## Other rules
 - Equipment fails only when the planner says. It lists the breakdowns along with its invented

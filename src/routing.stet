@@ -1,6 +1,6 @@
 // Finds the best chain from the gateway to each tower, and what to blame if that chain is down.
 
-part routing_blame, routing_islands, routing_islands_proof, routing_proof, routing_termination
+part routing_blame, routing_islands, routing_islands_proof, routing_proof, routing_search
 
 // A position in the network's list of towers.
 pub type TowerId = Size
@@ -138,26 +138,20 @@ pub fn Mesh.route(self, now: Conditions) -> List<Service> {
 
   proof chain_exists(self, now, Chain { towers: [@gateway] }, @gateway, @uplink)
   proof way_exists(self, now, Way { links: [] }, @gateway)
-  var best = List.filled(@links_at.size, Service.isolated)
-  best[@gateway] = Service.served(@uplink).through_tower(@gateway, now.towers[@gateway])
-
-  // These towers have found a better chain, and haven't yet offered it to their neighbors.
-  var improved = Deque<TowerId>()
-  improved.push_back(@gateway)
-  while improved.pop_front() is some(tower) {
-    decreases (count_isolated(best), total_failures(best), total_handicap(best), improved.size)
-    invariant @is_sound(now, best) and improved.items().all(other => other < best.size)
-    invariant every other in 0..best.size {
-      improved.items().has(other) or @has_offered(now, best, other, @links_at[other])
+  at_gateway = Service.served(@uplink).through_tower(@gateway, now.towers[@gateway])
+  var search = Search(@links_at.size, @gateway, at_gateway)
+  while search.next_turn() is some(tower) {
+    decreases search.turns_left()
+    invariant Mesh.offer.calls.size + search.turns_left() <= @links_at.size
+    invariant @is_sound(now, search.best) and @are_found(now, search.best)
+    invariant every other in 0..@links_at.size {
+      search.is_waiting(other) or @has_nothing_to_offer(now, search.best, other)
     }
 
-    invariant @are_found(now, best) and every other in 0..best.size {
-      improved.items().has(other) or @has_shared(now, best, other, @links_at[other])
-    }
-
-    @offer(now, tower, edit best, edit improved)
+    @offer(now, tower, edit search)
   }
 
+  best = take search.best
   prove every tower in 0..best.size {
     every mbps: u32 {
       best[tower].delivers(mbps) == @has_chain_at(now, tower, mbps)
@@ -175,45 +169,49 @@ pub fn Mesh.route(self, now: Conditions) -> List<Service> {
   best
 }
 
-// Offers a tower's best chain to each of its neighbors, and queues those that take it.
-fn Mesh.offer(
-  self,
-  now: Conditions,
-  tower: TowerId,
-  edit best: List<Service>,
-  edit improved: Deque<TowerId>,
-) {
+// Offers a tower's best chain to each of its neighbors that hasn't had its turn.
+fn Mesh.offer(self, now: Conditions, tower: TowerId, edit search: Search) {
   proved require now.towers.size == @links_at.size, now.links.size == @links.size
-  proved require tower < best.size, @is_sound(now, best), @are_found(now, best)
-  proved require improved.items().all(other => other < best.size)
-  claim improved.items().all(other => other < best.size)
-  claim @is_sound(now, best) and @has_offered(now, best, tower, @links_at[tower])
-  claim @are_found(now, best) and @has_shared(now, best, tower, @links_at[tower])
-  claim only_improves(old best, best, improved.items())
-  claim room_to_improve(best) < room_to_improve(old best)
-    or (best == old best and improved.size == (old improved).size)
-  claim every other in (old improved).items() { improved.items().has(other) }
+  proved require @is_sound(now, search.best), @are_found(now, search.best)
+  proved require search.is_turn_of(tower)
+  proved require every other in 0..@links_at.size {
+    other == tower or search.is_waiting(other) or @has_nothing_to_offer(now, search.best, other)
+  }
 
-  service = best[tower]
+  claim @is_sound(now, search.best) and @are_found(now, search.best)
+  claim search.turns_left() == (old search).turns_left()
+  claim every other in 0..@links_at.size {
+    search.is_waiting(other) or @has_nothing_to_offer(now, search.best, other)
+  }
+
+  service = search.best[tower]
   for at, link in @links_at[tower] {
-    invariant @is_sound(now, best) and best[tower] == service
-    invariant @are_found(now, best) and @has_shared(now, best, tower, @links_at[tower][..at])
-    invariant only_improves(old best, best, improved.items())
-    invariant room_to_improve(best) < room_to_improve(old best)
-      or (best == old best and improved.size == (old improved).size)
+    invariant @is_sound(now, search.best) and @are_found(now, search.best)
+    invariant search.is_turn_of(tower) and search.best[tower] == service
+    invariant search.turns_left() == (old search).turns_left()
+    invariant @has_offered(now, search.best, tower, @links_at[tower][..at])
+    invariant @has_shared(now, search.best, tower, @links_at[tower][..at])
+    invariant every other in 0..@links_at.size {
+      other == tower or search.is_waiting(other) or @has_nothing_to_offer(now, search.best, other)
+    }
 
     neighbor = @links[link].opposite(tower)
+    if search.stages[neighbor] is :done { continue }
     offered =
       service.through_link(link, now.links[link]).through_tower(neighbor, now.towers[neighbor])
-    if offered.beats(best[neighbor]) {
+    if offered.beats(search.best[neighbor]) {
       proof if service is :served(speed) and offered is :served(slowest) {
         chain_carries_less(self, now, tower, speed, slowest)
         chain_grows(self, now, tower, neighbor, slowest)
       }
 
       proof offer_is_found(self, now, tower, link, service)
-      best[neighbor] = offered
-      improved.push_back(neighbor)
+      spec before = search.best
+
+      // A tower with no other link has nobody to offer its chain to.
+      search.improve(neighbor, offered, needs_turn: @links_at[neighbor].size > 1)
+      proof improving_leaves_nothing_to_offer(self, now, before, search.best, neighbor)
+      proof dead_end_has_nothing_to_offer(self, now, search.best, tower, link)
     }
   }
 }

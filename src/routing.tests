@@ -124,3 +124,21 @@ test "two towers share an island exactly when one could be the other's gateway" 
     }
   }
 }
+
+type FewSpeeds = u32 where 1 <= it <= 3
+
+// Any link may be down, and few speeds make many ties.
+test "a network with dead ends and ties is routed like trying every chain" (
+  towers: [TowerState; 8],
+  parents: [u8; 7],
+  spares: [(u8, u8); 3],
+  speeds: [FewSpeeds?; 10],
+) {
+  var pairs = List.filled_by(7, id => (TowerId(parents[id] % (id + 1)), TowerId(id + 1)))
+  for (from, to) in spares { pairs.push((from % 8, to % 8)) }
+  links = speeds.map(speed => if speed is some(mbps) { LinkState.working(mbps) } else { :faded })
+  wires = List.filled_by(10, id => Wire { from: pairs[id].0, to: pairs[id].1, state: links[id] })
+  states = each(towers, [TowerState.powered; 8])
+  expect mesh_of(8, pairs).route(Conditions { towers: states, links })
+    == best_by_trying_all(states, wires, 0, 100)
+}

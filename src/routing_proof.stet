@@ -39,13 +39,45 @@ spec fn Mesh.has_offered(
   }
 }
 
-// No tower has lost any speed or gained any failures, and each one that changed is queued.
-spec fn only_improves(before: [Service], after: [Service], queued: [TowerId]) -> Bool {
-  before.size == after.size and every tower in 0..before.size {
-    (after[tower] == before[tower] or queued.has(tower))
-      and (before[tower] is not :served(speed) or after[tower].delivers(speed))
-      and after[tower].is_within(0, before[tower])
+// No neighbor would be faster, or have fewer failures, by way of this tower.
+spec fn Mesh.has_nothing_to_offer(self, now: Conditions, best: [Service], tower: TowerId) -> Bool {
+  @links_at.get(tower) is some(links)
+    and @has_offered(now, best, tower, links)
+    and @has_shared(now, best, tower, links)
+}
+
+proof fn improving_leaves_nothing_to_offer(
+  mesh: Mesh,
+  now: Conditions,
+  before: [Service],
+  after: [Service],
+  tower: TowerId,
+) {
+  require before.size == after.size, tower < before.size, after[tower].beats(before[tower])
+  require every other in 0..before.size { other == tower or after[other] == before[other] }
+  require before[tower] is not :cut_off(failures, _) or failures >= 1
+  claim every other in 0..before.size {
+    if other != tower and mesh.has_nothing_to_offer(now, before, other) {
+      mesh.has_nothing_to_offer(now, after, other)
+    }
   }
+}
+
+proof fn dead_end_has_nothing_to_offer(
+  mesh: Mesh,
+  now: Conditions,
+  best: [Service],
+  tower: TowerId,
+  link: LinkId,
+) {
+  require best.size == mesh.links_at.size, link < mesh.links.size, mesh.links[link].has(tower)
+
+  spec neighbor = mesh.links[link].opposite(tower)
+
+  require not best[neighbor].beats(best[tower])
+  require best[neighbor] is not :cut_off(failures, _) or failures >= 1
+
+  claim if mesh.links_at[neighbor].size <= 1 { mesh.has_nothing_to_offer(now, best, neighbor) }
 }
 
 proof fn chain_exists(mesh: Mesh, now: Conditions, chain: Chain, tower: Int, mbps: Int) {

@@ -1,0 +1,147 @@
+// Keeps each tower's best chain so far, and gives each tower one turn, best chain first.
+//
+// A chain never gets better by growing, so a tower's chain is final when its turn comes. In any
+// other order, one improvement after another could ripple through the whole network.
+
+part of routing
+
+// A tower is idle until it needs a turn, and then waits in the part of Search of the same name.
+type Stage = idle | tied | unsorted | sorted | done
+
+// A tower, and what its chain delivered when it was sorted.
+data Lead { tower: TowerId, service: Service }
+
+fn is_ahead(a: Lead, b: Lead) -> Bool { a.service.beats(b.service) }
+
+type Search {
+  best: List<Service>,
+  stages: List<Stage>,
+  // What the tower whose turn it is gets. No tower that's waiting gets more.
+  level: Service,
+  // These get as much, so they can go next without being sorted. Equal links make many ties.
+  tied: List<TowerId>,
+  // These get less. They're only sorted when no ties are left, so that it's done once for each,
+  // however many times it has improved in the meantime.
+  unsorted: List<TowerId>,
+  // This may also have leads that a tower has since bettered.
+  sorted: Heap<Lead>,
+}
+  claim @stages.size == @best.size
+  claim every tower, stage in @stages {
+    match stage {
+      :idle => true
+      :tied => @tied.has(tower)
+      :unsorted => @unsorted.has(tower)
+      :sorted => @sorted.items().has(Lead { tower, service: @best[tower] })
+      :done => not @level.beats(@best[tower])
+    }
+  }
+  claim every tower, stage in @stages {
+    if stage.is_waiting() { not @best[tower].beats(@level) }
+  }
+  claim every tower in @tied {
+    tower < @stages.size and @stages[tower] is not :idle and not @level.beats(@best[tower])
+  }
+  claim every tower in @unsorted { tower < @stages.size }
+  claim every lead in @sorted.items() {
+    lead.tower < @stages.size
+      and @stages[lead.tower] is not :idle
+      and not lead.service.beats(@best[lead.tower])
+  }
+  claim is_heap(@sorted.items(), is_ahead)
+
+spec fn Stage.is_waiting(self) -> Bool { self is :tied | :unsorted | :sorted }
+
+spec fn Search.is_waiting(self, tower: Int) -> Bool {
+  @stages.get(tower) is some(stage) and stage.is_waiting()
+}
+
+spec fn Search.is_turn_of(self, tower: TowerId) -> Bool {
+  @stages.get(tower) is some(:done) and @best[tower] == @level
+}
+
+spec fn Search.turns_left(self) -> Int { @stages.count(stage => stage is not :done) }
+
+spec fn Search.has_same_turns(self, before: Search) -> Bool {
+  @best == before.best
+    and @turns_left() == before.turns_left()
+    and (every tower in 0..@best.size { @is_waiting(tower) == before.is_waiting(tower) })
+}
+
+fn Search.new(tower_count: Size, gateway: TowerId, service: Service) -> Search {
+  proved require gateway < tower_count
+  claim result.best.size == tower_count and result.is_waiting(gateway)
+  claim every tower, found in result.best {
+    found == if tower == gateway { service } else { Service.isolated }
+  }
+
+  var best = List.filled(tower_count, Service.isolated)
+  var stages = List.filled(tower_count, Stage.idle)
+  best[gateway] = service
+  stages[gateway] = :tied
+  Search { best, stages, level: service, tied: [gateway], unsorted: [], sorted: Heap() }
+}
+
+// Gives a tower a better chain, and makes sure that it gets a turn if it needs one.
+fn Search.improve(edit self, tower: TowerId, service: Service, needs_turn: Bool) {
+  proved require tower < @best.size, @stages[tower] is not :done
+  proved require service.beats(@best[tower]), not service.beats(@level)
+  claim @best.size == (old @best).size and @best[tower] == service and @level == old @level
+  claim every other in 0..@best.size {
+    other == tower
+      or (@best[other] == (old @best)[other] and @stages[other] == (old @stages)[other])
+  }
+
+  claim @turns_left() == (old self).turns_left() and (@is_waiting(tower) or not needs_turn)
+
+  @best[tower] = service
+  if not needs_turn and @stages[tower] is :idle { return }
+  if service == @level {
+    @stages[tower] = :tied
+    @tied.push(tower)
+  } else if @stages[tower] is not :unsorted {
+    @stages[tower] = :unsorted
+    @unsorted.push(tower)
+  }
+}
+
+// Returns the waiting tower that has the best chain.
+fn Search.next_turn(edit self) -> TowerId? {
+  claim @best == old @best
+  claim if result is some(tower) {
+    @is_turn_of(tower) and @turns_left() == (old self).turns_left() - 1
+  } else {
+    @turns_left() == (old self).turns_left()
+      and every tower in 0..@best.size { not @is_waiting(tower) }
+  }
+
+  claim every tower in 0..@best.size {
+    result == tower or @is_waiting(tower) == (old self).is_waiting(tower)
+  }
+
+  loop {
+    decreases @tied.size + @unsorted.size + @sorted.size
+    invariant @has_same_turns(old self)
+
+    if @tied.is_empty() { @sort() }
+    tower = @tied.pop() else (try @sorted.pop(is_ahead)).tower
+    if @stages[tower] is :done { continue }
+    @stages[tower] = :done
+    @level = @best[tower]
+    return tower
+  }
+}
+
+fn Search.sort(edit self) {
+  claim @has_same_turns(old self) and @unsorted.is_empty() and @tied == old @tied
+  claim @sorted.size <= old @sorted.size + old @unsorted.size
+
+  while @unsorted.pop() is some(tower) {
+    invariant @has_same_turns(old self) and @tied == old @tied
+    invariant @sorted.size + @unsorted.size <= old @sorted.size + old @unsorted.size
+
+    if @stages[tower] is not :unsorted { continue }
+    @stages[tower] = :sorted
+    @sorted.push(Lead { tower, service: @best[tower] }, is_ahead)
+  }
+}

@@ -37,6 +37,10 @@ pub type Simulation {
   link_reports: List<LinkReport>,
   // This has an item for each village.
   ledgers: List<Ledger>,
+  // The latest minute's conditions, and what each tower got in them. Most minutes change nothing,
+  // and need no search.
+  routed: Conditions? = none,
+  services: List<Service> = [],
   pub readonly season: ProofOnly<Season>,
   pub readonly history: ProofOnly<History>,
 }
@@ -44,6 +48,7 @@ pub type Simulation {
   claim @tower_reports.size == @network.towers.size and @link_reports.size == @network.links.size
   claim @ledgers.size == @network.villages.size
   claim every ledger in @ledgers { ledger.minutes == @minute }
+  claim if @routed is some(now) { are_served(@services, @mesh, now) }
   claim @repairs.minute == @minute and @forecast.minute == @minute
   claim @forecast.storms == earliest_first(@season.storms)
     and @forecast.daylight == @season.daylight
@@ -103,7 +108,12 @@ pub fn Simulation.step(edit self) -> (Conditions, Damage) {
   power_towers(edit @supplies, edit @tower_reports, @network, sky, damage, @minute)
   links = fade_links(edit @link_reports, @network, sky, damage)
   now = Conditions { towers: @supplies.map(supply => supply.state), links }
-  serve_villages(edit @ledgers, @network.villages, @mesh, now)
+  if @routed != now {
+    @services = @mesh.route(now)
+    @routed = now
+  }
+
+  serve_villages(edit @ledgers, @network.villages, @services, proof_only(@mesh), proof_only(now))
 
   spec latest = Minute {
     damage,
@@ -187,13 +197,18 @@ fn fade_links(
   links
 }
 
-fn serve_villages(edit ledgers: [Ledger], villages: [Village], mesh: Mesh, now: Conditions) {
-  proved require ledgers.size == villages.size
+fn serve_villages(
+  edit ledgers: [Ledger],
+  villages: [Village],
+  services: [Service],
+  mesh: ProofOnly<Mesh>,
+  now: ProofOnly<Conditions>,
+) {
+  proved require ledgers.size == villages.size, are_served(services, mesh, now)
   claim every id, village in villages {
     has_entered(ledgers[id], (old ledgers)[id], village, mesh, now)
   }
 
-  services = mesh.route(now)
   for id, village in villages {
     entry = entry_for(village, services[village.tower])
     ledgers[id].record(entry)

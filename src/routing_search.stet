@@ -1,27 +1,36 @@
-// Keeps each tower's best chain so far, and gives each tower one turn, best chain first.
+// Keeps each tower's best chain so far, and gives each tower one turn, once its chain is final. Any
+// sooner, and one improvement after another could ripple through the whole network.
 //
-// A chain never gets better by growing, so a tower's chain is final when its turn comes. In any
-// other order, one improvement after another could ripple through the whole network.
+// A chain never gets better by growing, so the best of those that are waiting is always final.
 
 part of routing
 
 // A tower is idle until it needs a turn, and then waits in the part of Search of the same name.
-type Stage = idle | tied | unsorted | sorted | done
+type Stage = idle | ready | unsorted | sorted | done
 
 // A tower, and what its chain delivered when it was sorted.
 data Lead { tower: TowerId, service: Service }
 
 fn is_ahead(a: Lead, b: Lead) -> Bool { a.service.beats(b.service) }
 
+// Says that no chain that grows from one of `level`, or worse, could give `tower` more than this.
+fn Service.is_final_at(self, tower: TowerId, level: Service) -> Bool {
+  match self {
+    // The only failure is the tower's own, which every chain to it has.
+    :cut_off(1, :flat_battery(down) | :broken_tower(down) | :sleep(down)) if down == tower => true
+    else => not level.beats(self)
+  }
+}
+
 type Search {
   best: List<Service>,
   stages: List<Stage>,
-  // What the tower whose turn it is gets. No tower that's waiting gets more.
+  // No tower that's waiting gets more than this.
   level: Service,
-  // These get as much, so they can go next without being sorted. Equal links make many ties.
-  tied: List<TowerId>,
-  // These get less. They're only sorted when no ties are left, so that it's done once for each,
-  // however many times it has improved in the meantime.
+  // These are plainly final, so they can go next without the cost of sorting.
+  ready: List<TowerId>,
+  // These are only sorted when none is ready, so that it's done once for each, however many times
+  // it has improved in the meantime.
   unsorted: List<TowerId>,
   // This may also have leads that a tower has since bettered.
   sorted: Heap<Lead>,
@@ -30,17 +39,17 @@ type Search {
   claim every tower, stage in @stages {
     match stage {
       :idle => true
-      :tied => @tied.has(tower)
+      :ready => @ready.has(tower)
       :unsorted => @unsorted.has(tower)
       :sorted => @sorted.items().has(Lead { tower, service: @best[tower] })
-      :done => not @level.beats(@best[tower])
+      :done => @best[tower].is_final_at(tower, @level)
     }
   }
   claim every tower, stage in @stages {
     if stage.is_waiting() { not @best[tower].beats(@level) }
   }
-  claim every tower in @tied {
-    tower < @stages.size and @stages[tower] is not :idle and not @level.beats(@best[tower])
+  claim every tower in @ready {
+    tower < @stages.size and @stages[tower] is not :idle and @best[tower].is_final_at(tower, @level)
   }
   claim every tower in @unsorted { tower < @stages.size }
   claim every lead in @sorted.items() {
@@ -50,14 +59,14 @@ type Search {
   }
   claim is_heap(@sorted.items(), is_ahead)
 
-spec fn Stage.is_waiting(self) -> Bool { self is :tied | :unsorted | :sorted }
+spec fn Stage.is_waiting(self) -> Bool { self is :ready | :unsorted | :sorted }
 
 spec fn Search.is_waiting(self, tower: Int) -> Bool {
   @stages.get(tower) is some(stage) and stage.is_waiting()
 }
 
 spec fn Search.is_turn_of(self, tower: TowerId) -> Bool {
-  @stages.get(tower) is some(:done) and @best[tower] == @level
+  @stages.get(tower) is some(:done) and not @best[tower].beats(@level)
 }
 
 spec fn Search.turns_left(self) -> Int { @stages.count(stage => stage is not :done) }
@@ -78,13 +87,13 @@ fn Search.new(tower_count: Size, gateway: TowerId, service: Service) -> Search {
   var best = List.filled(tower_count, Service.isolated)
   var stages = List.filled(tower_count, Stage.idle)
   best[gateway] = service
-  stages[gateway] = :tied
-  Search { best, stages, level: service, tied: [gateway], unsorted: [], sorted: Heap() }
+  stages[gateway] = :ready
+  Search { best, stages, level: service, ready: [gateway], unsorted: [], sorted: Heap() }
 }
 
 // Gives a tower a better chain, and makes sure that it gets a turn if it needs one.
 fn Search.improve(edit self, tower: TowerId, service: Service, needs_turn: Bool) {
-  proved require tower < @best.size, @stages[tower] is not :done
+  proved require tower < @best.size, not @best[tower].is_final_at(tower, @level)
   proved require service.beats(@best[tower]), not service.beats(@level)
   claim @best.size == (old @best).size and @best[tower] == service and @level == old @level
   claim every other in 0..@best.size {
@@ -96,16 +105,16 @@ fn Search.improve(edit self, tower: TowerId, service: Service, needs_turn: Bool)
 
   @best[tower] = service
   if not needs_turn and @stages[tower] is :idle { return }
-  if service == @level {
-    @stages[tower] = :tied
-    @tied.push(tower)
+  if service.is_final_at(tower, @level) {
+    @stages[tower] = :ready
+    @ready.push(tower)
   } else if @stages[tower] is not :unsorted {
     @stages[tower] = :unsorted
     @unsorted.push(tower)
   }
 }
 
-// Returns the waiting tower that has the best chain.
+// Returns a waiting tower whose chain is final.
 fn Search.next_turn(edit self) -> TowerId? {
   claim @best == old @best
   claim if result is some(tower) {
@@ -120,24 +129,25 @@ fn Search.next_turn(edit self) -> TowerId? {
   }
 
   loop {
-    decreases @tied.size + @unsorted.size + @sorted.size
+    decreases @ready.size + @unsorted.size + @sorted.size
     invariant @has_same_turns(old self)
 
-    if @tied.is_empty() { @sort() }
-    tower = @tied.pop() else (try @sorted.pop(is_ahead)).tower
+    is_any_ready = not @ready.is_empty()
+    if not is_any_ready { @sort() }
+    tower = @ready.pop() else (try @sorted.pop(is_ahead)).tower
     if @stages[tower] is :done { continue }
     @stages[tower] = :done
-    @level = @best[tower]
+    if not is_any_ready { @level = @best[tower] }
     return tower
   }
 }
 
 fn Search.sort(edit self) {
-  claim @has_same_turns(old self) and @unsorted.is_empty() and @tied == old @tied
+  claim @has_same_turns(old self) and @unsorted.is_empty() and @ready == old @ready
   claim @sorted.size <= old @sorted.size + old @unsorted.size
 
   while @unsorted.pop() is some(tower) {
-    invariant @has_same_turns(old self) and @tied == old @tied
+    invariant @has_same_turns(old self) and @ready == old @ready
     invariant @sorted.size + @unsorted.size <= old @sorted.size + old @unsorted.size
 
     if @stages[tower] is not :unsorted { continue }

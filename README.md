@@ -175,6 +175,24 @@ The remedies' figures never show such a loss, and a total can hide it. So to val
 change the network, simulate the same seasons again, and **compare village by village,** as the demo
 does.
 
+## Three limits that can mislead
+
+- **A small, fast cell can jump over a link or a crossing,** since storms are looked at once a
+  minute. One that's 800 m wide and drifts 1 km a minute closed a trail for three days, and didn't
+  close it at all when it started 500 m further on. Keep each cell's rain several times as wide as
+  the distance that it drifts in a minute, by widening it or slowing it down. Even then its very
+  edge can miss. To be sure that a place is hit, add a short storm that stands still over it.
+- **With timers, the whole-relay figures mostly measure taking the timer off,** since they count
+  planned sleep like any other loss. With the demo's solar towers off from 23:00 to 05:00,
+  Chautara's figure for the first monsoon rises from about 98,000 household-hours to 291,000. If the
+  timers are to stay, go by the power and dishes figures, which keep them. Or simulate the improved
+  network with its timers, and count the waking hours in each village's `outages`.
+- **No remedy wins back slow minutes,** since they aren't lost minutes. A village that needs
+  50 Mbps, and gets 1 Mbps through a whole day of rain, leaves the dishes ranking empty. So read
+  each village's `slow_minutes` too, and simulate again with larger dishes to see what they'd save.
+  Or leave out the modes that are too slow to use, so that the link counts as down in those minutes,
+  for every village behind it.
+
 ## What's proved
 
 These rules are proved for every minute of every report that `simulate_season` returns.

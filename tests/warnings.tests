@@ -3,7 +3,11 @@
 import ../monsoon { compare_remedies, simulate_season }
 import ../src/plan { Network, Season }
 import ../src/power { Battery, Power, Solar }
-import ./by_hand { a, b, g, network, season }
+import ../src/radio { Mode }
+import ../src/skies { point, storm_over }
+import ../src/trails { Crossing, Trail }
+import ../src/weather { Storm }
+import ./by_hand { a, b, breaks, g, network, rain, season }
 
 fn with_panels(panel_watts: u32) -> Power {
   battery = Battery { capacity_wh: 1200, cutoff_wh: 240, recovery_wh: 600, initial_wh: 1200 }
@@ -24,4 +28,42 @@ test "more panels at one relay can cost the next village hours, which no figure 
   // B itself is flat for just as long, but no longer in the same minutes as A.
   expect after.towers[b] == before.towers[b]
   expect compare_remedies(line(80), [clear], [1, 1]).power.minutes_won[a] == [37_973, 0]
+}
+
+// Returns how long a repair waits for a crossing that takes three days to drain, when a cell of
+// this width starts at `start_m` east of it and drifts east at 1 km a minute.
+fn wait_for_trail(width_m: u32, start_m: i32) -> Int {
+  var plan = network([:mains, :mains], [(g, a)], [a])
+  slide = Crossing { place: point(0), closes_at_mm_per_hour: 60, drain_minutes: 3 * 1440 }
+  plan.towers[a].trail = Trail { walk_minutes: 60, crossings: [slide] }
+  cell = Storm {
+    ..storm_over(point(start_m), width_m / 2, 100),
+    to: point(start_m + 10_000),
+    duration: 10,
+  }
+
+  report = simulate_season(plan, Season { ..season([cell], [breaks(a, 0)]), minutes: 4 * 1440 })
+  report.repairs[0].closed_trail_minutes
+}
+
+test "a small, fast cell can jump over a crossing, and one that's wider than its drift can't" {
+  expect wait_for_trail(800, -5000) / 1440 == 3
+  expect wait_for_trail(800, -4500) == 0
+  expect wait_for_trail(1002, each(-5000, -4750, -4500, -4250)) / 1440 == 3
+}
+
+test "no remedy wins back slow minutes, unless the slow mode is left out" {
+  var plan = network([:mains, :mains], [(g, a)], [a])
+  plan.villages[0].needs_mbps = 50
+  plan.links[0].radio.modes = [
+    Mode { mbps: 100, margin_db: 6.0 },
+    Mode { mbps: 1, margin_db: 200.0 },
+  ]
+  wet_day = Season { ..season([rain(0, 1440)]), minutes: 1440 }
+  village = simulate_season(plan, wet_day).villages[0]
+  expect (village.slow_minutes, village.lost_minutes) == (1440, 0)
+  expect compare_remedies(plan, [wet_day], [1]).dishes.ranking.is_empty()
+
+  plan.links[0].radio.modes.retain(mode => mode.mbps >= 50)
+  expect compare_remedies(plan, [wet_day], [1]).dishes.minutes_won[a] == [1440]
 }

@@ -135,14 +135,30 @@ mod tests {
         (waking.count() / 60, lost.count() / 60)
     }
 
-    #[test]
-    fn switching_the_solar_towers_off_at_night_saves_waking_hours() {
+    fn district_with_timers() -> Network {
         let mut network = district::network();
-        assert_eq!(waking_and_total_losses(&network), (928, 1341));
         for tower in network.towers.iter_mut().filter(|tower| tower.power != Power::Mains) {
             tower.timer = Some(Timer { off_at: 23 * 60, on_at: 5 * 60 });
         }
-        assert_eq!(waking_and_total_losses(&network), (562, 3562));
+        network
+    }
+
+    #[test]
+    fn switching_the_solar_towers_off_at_night_saves_waking_hours() {
+        assert_eq!(waking_and_total_losses(&district::network()), (928, 1341));
+        assert_eq!(waking_and_total_losses(&district_with_timers()), (562, 3562));
+    }
+
+    #[test]
+    fn timers_triple_the_whole_relay_figure_at_chautara() {
+        let thousands_of_hours = [district::network(), district_with_timers()].map(|network| {
+            let seasons = [weather::monsoon(&network, 1)];
+            let found = compare_remedies(&network, &seasons, &district::HOUSEHOLDS).unwrap();
+            let (_, won) =
+                *ranking(&found.whole_relay).iter().find(|each| each.0 == CHAUTARA).unwrap();
+            (won as f64 / 60_000.0).round()
+        });
+        assert_eq!(thousands_of_hours, [98.0, 291.0]);
     }
 
     #[test]

@@ -188,7 +188,6 @@ fn Mesh.offer(self, now: Conditions, tower: TowerId, edit search: Search) {
   for at, link in @links_at[tower] {
     invariant @is_sound(now, search.best) and @are_found(now, search.best)
     invariant search.is_turn_of(tower) and search.best[tower] == service
-    invariant search.turns_left() == (old search).turns_left()
     invariant @has_offered(now, search.best, tower, @links_at[tower][..at])
     invariant @has_shared(now, search.best, tower, @links_at[tower][..at])
     invariant every other in 0..@links_at.size {

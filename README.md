@@ -155,8 +155,8 @@ tower wins back is *beyond one relay*.
   or battery can even cost a village hours, as the next section shows. The whole relay isn't a
   ceiling, since freeing the technician can save far more.
 
-With 200 towers and as many villages, the call took 1.3 to 2.9 times as long as simulating the same
-seasons, on lines, grids, stars and wheels. The worst that we could contrive took 3.4 times as long:
+With 200 towers and as many villages, the call took 1.2 to 3 times as long as simulating the same
+seasons, on lines, grids, stars and wheels. The worst that we could contrive took 4.5 times as long:
 198 flat relays side by side, any of which would bring back all 200 villages.
 
 ## An upgrade can cost a village hours
@@ -245,11 +245,13 @@ keep these too. src/remedies_rules.stet says exactly what the remedies do.
 - **Rankings.** Each lists just the towers whose household-minutes aren't zero, once each and with
   that figure, most first. Towers that tie keep the order of their list.
 
-Two more things are proved of both calls:
+Three more things are proved of both calls:
 
 - **Refusals.** A `BadPlan` or a `BadComparison` names a fault that's really there, and no call with
   such a fault gets an answer. Which is named when there are several isn't proved.
 - **Every call ends,** though nothing is proved about how soon, or that it doesn't end in a panic.
+- **Short searches.** A search for the best chains takes no more turns than there are towers, where
+  a turn goes through one tower's links. That holds however the links are listed.
 
 The prover lists one assumption, that `Sky.rain_along`, a weather formula, doesn't panic or hang.
 That's true of any call that returns an answer.
@@ -265,8 +267,10 @@ That's true of any call that returns an answer.
   same.
 - That listing the towers or links in another order changes no figure of what's won back.
 - That a network without timers gets the same answers as before there were any.
-- How long `compare_remedies` takes.
-- That a call doesn't panic, that impossible numbers from Rust are rejected, and the Rust planner.
+- How long the calls take, and that no order of the links takes more than about twice as long as
+  another. slow/speed.sh tests those.
+- That a call doesn't panic, that impossible numbers from Rust are rejected, and the Rust planner,
+  including its battery limits and the villages that it names as worse off.
 
 tests/model.tests also compares both calls' whole answers, for small random networks and seasons,
 with and without timers, against a slow and plain model. It shares the weather's formulas, which

@@ -1,5 +1,8 @@
 # Reviews
 
+The owner has since settled every point that the two reviews of 2027-01-08 raise. README.md and
+NOTES.md say what holds now.
+
 ## 2027-01-08, at 0e9cc46, after timers
 
 **No bug found.**

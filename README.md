@@ -266,7 +266,6 @@ That's true of any call that returns an answer.
 - That the largest loss is listed first, and that an outage isn't split while its cause stays the
   same.
 - That listing the towers or links in another order changes no figure of what's won back.
-- That a network without timers gets the same answers as before there were any.
 - How long the calls take, and that no order of the links takes more than about twice as long as
   another. slow/speed.sh tests those.
 - That a call doesn't panic, that impossible numbers from Rust are rejected, and the Rust planner,

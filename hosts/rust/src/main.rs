@@ -102,7 +102,7 @@ fn write_upgrade(out: &mut impl Write, valuation: &Valuation, monsoons: usize) -
 mod tests {
     use super::*;
     use district::{CHAUTARA, DEURALI, KOT_DANDA, THULO_LEKH};
-    use stet_monsoon::{Cause, Power, RemedyReport, Timer};
+    use stet_monsoon::{Cause, Daylight, Power, RemedyReport, Timer};
     use weather::Dice;
 
     fn ranking(report: &RemedyReport) -> Vec<(usize, i128)> {
@@ -178,6 +178,15 @@ mod tests {
                 assert!(loss.minutes <= down, "{loss:?}");
             }
         }
+    }
+
+    #[test]
+    fn no_upgrade_is_listed_for_fine_weather() {
+        let daylight = Daylight { sunrise: 360, sunset: 1080 };
+        let fine = Season { minutes: 2 * 1440, daylight, storms: vec![], breakdowns: vec![] };
+        let mut out = Vec::new();
+        write_upgrades(&mut out, &district::network(), &[fine], &district::HOUSEHOLDS).unwrap();
+        assert_eq!(String::from_utf8(out).unwrap(), "\nNo upgrade within the budget would help.\n");
     }
 
     /// Draws a district whose relays often go flat, two short seasons, and its households.

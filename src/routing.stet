@@ -1,6 +1,11 @@
 // Finds the best chain from the gateway to each tower, and what to blame if that chain is down.
 
-part routing_blame, routing_islands, routing_islands_proof, routing_proof, routing_search
+part routing_blame
+part routing_islands
+part routing_islands_proof
+part routing_proof
+part routing_search
+part routing_speed
 
 // A position in the network's list of towers.
 pub type TowerId = Size
@@ -143,10 +148,7 @@ pub fn Mesh.route(self, now: Conditions) -> List<Service> {
   while search.next_turn() is some(tower) {
     decreases search.turns_left()
     invariant Mesh.offer.calls.size + search.turns_left() <= @links_at.size
-    invariant @is_sound(now, search.best) and @are_found(now, search.best)
-    invariant every other in 0..@links_at.size {
-      search.is_waiting(other) or @has_nothing_to_offer(now, search.best, other)
-    }
+    invariant @is_real(now, search.best) and @has_missed_no_offer(now, search, current: none)
 
     @offer(now, tower, edit search)
   }
@@ -172,27 +174,17 @@ pub fn Mesh.route(self, now: Conditions) -> List<Service> {
 // Offers a tower's best chain to each of its neighbors that hasn't had its turn.
 fn Mesh.offer(self, now: Conditions, tower: TowerId, edit search: Search) {
   proved require now.towers.size == @links_at.size, now.links.size == @links.size
-  proved require @is_sound(now, search.best), @are_found(now, search.best)
+  proved require @is_real(now, search.best), @has_missed_no_offer(now, search, current: tower)
   proved require search.is_turn_of(tower)
-  proved require every other in 0..@links_at.size {
-    other == tower or search.is_waiting(other) or @has_nothing_to_offer(now, search.best, other)
-  }
-
-  claim @is_sound(now, search.best) and @are_found(now, search.best)
+  claim @is_real(now, search.best) and @has_missed_no_offer(now, search, current: none)
   claim search.turns_left() == (old search).turns_left()
-  claim every other in 0..@links_at.size {
-    search.is_waiting(other) or @has_nothing_to_offer(now, search.best, other)
-  }
 
   service = search.best[tower]
   for at, link in @links_at[tower] {
-    invariant @is_sound(now, search.best) and @are_found(now, search.best)
+    invariant @is_real(now, search.best) and @has_missed_no_offer(now, search, current: tower)
     invariant search.is_turn_of(tower) and search.best[tower] == service
-    invariant @has_offered(now, search.best, tower, @links_at[tower][..at])
-    invariant @has_shared(now, search.best, tower, @links_at[tower][..at])
-    invariant every other in 0..@links_at.size {
-      other == tower or search.is_waiting(other) or @has_nothing_to_offer(now, search.best, other)
-    }
+    invariant @offers_no_more_speed(now, search.best, tower, @links_at[tower][..at])
+    invariant @offers_no_fewer_failures(now, search.best, tower, @links_at[tower][..at])
 
     neighbor = @links[link].opposite(tower)
     if search.stages[neighbor] is :done { continue }
@@ -204,7 +196,7 @@ fn Mesh.offer(self, now: Conditions, tower: TowerId, edit search: Search) {
         chain_grows(self, now, tower, neighbor, slowest)
       }
 
-      proof offer_is_found(self, now, tower, link, service)
+      proof offer_is_real(self, now, tower, link, service)
       spec before = search.best
 
       // A tower with no other link has nobody to offer its chain to.

@@ -1,4 +1,5 @@
-// Which failure is responsible for lost service, and why the search finds it.
+// Which failure is responsible for lost service, and why the search finds it. The argument is that
+// of routing_speed.stet, with the number of failures in place of the speed.
 
 part of routing
 
@@ -63,7 +64,7 @@ pub spec fn Mesh.is_responsible(self, now: Conditions, tower: TowerId, cause: Ca
 }
 
 // Says that `service` is what one of the ways to `tower` delivers.
-spec fn Mesh.is_found(self, now: Conditions, tower: TowerId, service: Service) -> Bool {
+spec fn Mesh.is_by_some_way(self, now: Conditions, tower: TowerId, service: Service) -> Bool {
   match service {
     :served(_) => @has_way(now, tower, 0, none)
     :cut_off(failures, cause) => failures >= 1 and @has_way(now, tower, failures, cause)
@@ -88,15 +89,19 @@ spec fn Service.is_within(self, more: Int, other: Service) -> Bool {
   }
 }
 
-// This holds throughout the search.
-spec fn Mesh.are_found(self, now: Conditions, best: [Service]) -> Bool {
+// Says that every count of failures in `best`, and its cause, is that of a real way, and that the
+// gateway has no failure but its own.
+spec fn Mesh.has_real_failures(self, now: Conditions, best: [Service]) -> Bool {
   best.size == @links_at.size
     and best[@gateway].has_at_most(now.tower_failures(@gateway).size)
-    and (every tower in 0..@links_at.size { @is_found(now, tower, best[tower]) })
+    and (every tower in 0..@links_at.size { @is_by_some_way(now, tower, best[tower]) })
+    and (every service in best {
+      if service is :cut_off(_, cause) { now.shows(cause) }
+    })
 }
 
-// No neighbor by one of `links` has more failures than it would have by way of this tower.
-spec fn Mesh.has_shared(
+// Says that no neighbor by one of `links` would have fewer failures by way of this tower.
+spec fn Mesh.offers_no_fewer_failures(
   self,
   now: Conditions,
   best: [Service],
@@ -146,7 +151,7 @@ proof fn way_grows(
   }
 }
 
-proof fn offer_is_found(
+proof fn offer_is_real(
   mesh: Mesh,
   now: Conditions,
   tower: TowerId,
@@ -154,10 +159,12 @@ proof fn offer_is_found(
   service: Service,
 ) {
   require now.towers.size == mesh.links_at.size, now.links.size == mesh.links.size
-  require link < mesh.links.size, mesh.links[link].has(tower), mesh.is_found(now, tower, service)
+  require link < mesh.links.size,
+    mesh.links[link].has(tower),
+    mesh.is_by_some_way(now, tower, service)
 
   spec neighbor = mesh.links[link].opposite(tower)
-  claim mesh.is_found(
+  claim mesh.is_by_some_way(
     now,
     neighbor,
     service.through_link(link, now.links[link]).through_tower(neighbor, now.towers[neighbor]),
@@ -177,9 +184,9 @@ proof fn way_is_matched(
   links: [LinkId],
   tower: TowerId,
 ) {
-  require mesh.are_found(now, best)
+  require mesh.has_real_failures(now, best)
   require every other in 0..mesh.links_at.size {
-    mesh.has_shared(now, best, other, mesh.links_at[other])
+    mesh.offers_no_fewer_failures(now, best, other, mesh.links_at[other])
   }
 
   claim if mesh.leads_to(links, tower) {
@@ -193,9 +200,9 @@ proof fn way_is_matched(
 }
 
 proof fn blame_is_right(mesh: Mesh, now: Conditions, best: [Service], tower: TowerId) {
-  require mesh.are_found(now, best), tower < best.size
+  require mesh.has_real_failures(now, best), tower < best.size
   require every other in 0..mesh.links_at.size {
-    mesh.has_shared(now, best, other, mesh.links_at[other])
+    mesh.offers_no_fewer_failures(now, best, other, mesh.links_at[other])
   }
 
   claim if best[tower] is :cut_off(_, cause) { mesh.is_responsible(now, tower, cause) }

@@ -1,5 +1,7 @@
-// Keeps each tower's best chain so far, and gives each tower one turn, once its chain is final. Any
-// sooner, and one improvement after another could ripple through the whole network.
+// Keeps each tower's best chain so far, and says whose turn it is to offer its chain to its
+// neighbors. A tower gets at most one turn, once its chain is final. Any sooner, and one
+// improvement after another could ripple through the whole network. A dead end needs no turn, since
+// its one link leads back to where its chain came from.
 //
 // A chain never gets better by growing, so the best of those that are waiting is always final.
 
@@ -128,18 +130,28 @@ fn Search.next_turn(edit self) -> TowerId? {
     result == tower or @is_waiting(tower) == (old self).is_waiting(tower)
   }
 
-  loop {
-    decreases @ready.size + @unsorted.size + @sorted.size
+  // The level stays where it is. A tower may be ready just because its only failure is its own, and
+  // then better chains than its own may still be waiting.
+  while @ready.pop() is some(tower) {
     invariant @has_same_turns(old self)
 
-    is_any_ready = not @ready.is_empty()
-    if not is_any_ready { @sort() }
-    tower = @ready.pop() else (try @sorted.pop(is_ahead)).tower
     if @stages[tower] is :done { continue }
     @stages[tower] = :done
-    if not is_any_ready { @level = @best[tower] }
     return tower
   }
+
+  // The first lead is the best of all that are waiting, so the level can come down to it.
+  @sort()
+  while @sorted.pop(is_ahead) is some(Lead { tower, .. }) {
+    invariant @has_same_turns(old self) and @ready.is_empty() and @unsorted.is_empty()
+
+    if @stages[tower] is :done { continue }
+    @stages[tower] = :done
+    @level = @best[tower]
+    return tower
+  }
+
+  none
 }
 
 fn Search.sort(edit self) {

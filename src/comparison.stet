@@ -125,7 +125,7 @@ pub fn Tally.add_season(edit self, network: Network, season: Season) {
     spec before = self
     spec history = simulation.history
     (now, damage) = simulation.step()
-    @add_minute(Situation(simulation.mesh, now, damage), network.villages)
+    @add_minute(Situation(simulation.router.mesh, now, damage), network.villages)
     proof tally_keeps_up(self, before, old self, simulation.history, history, network)
   }
 

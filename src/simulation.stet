@@ -11,6 +11,7 @@ import ./ledger { Entry, Ledger, VillageReport }
 import ./plan { BadPlan, Network, Season, Village }
 import ./power { Supply }
 import ./repairs { Damage, RepairReport, Repairs }
+import ./router { Router, are_served }
 import ./routing { Conditions, LinkState, Mesh, Service }
 import ./trails { Access }
 import ./weather { Forecast, Minutes, Sky, earliest_first }
@@ -25,7 +26,7 @@ pub data Report {
 
 pub type Simulation {
   pub readonly network: Network,
-  pub readonly mesh: Mesh,
+  pub readonly router: Router,
   pub readonly minute: Minutes = 0,
   forecast: Forecast,
   repairs: Repairs,
@@ -37,10 +38,6 @@ pub type Simulation {
   link_reports: List<LinkReport>,
   // This has an item for each village.
   ledgers: List<Ledger>,
-  // The latest minute's conditions, and what each tower got in them. Most minutes change nothing,
-  // and need no search.
-  routed: Conditions? = none,
-  services: List<Service> = [],
   pub readonly season: ProofOnly<Season>,
   pub readonly history: ProofOnly<History>,
 }
@@ -48,20 +45,19 @@ pub type Simulation {
   claim @tower_reports.size == @network.towers.size and @link_reports.size == @network.links.size
   claim @ledgers.size == @network.villages.size
   claim every ledger in @ledgers { ledger.minutes == @minute }
-  claim if @routed is some(now) { are_served(@services, @mesh, now) }
   claim @repairs.minute == @minute and @forecast.minute == @minute
   claim @forecast.storms == earliest_first(@season.storms)
     and @forecast.daylight == @season.daylight
 
   // The history keeps the rules, and ends with how things stand now.
   claim @history.is_of(@network, @season) and @history.minutes.size == @minute
-  claim @history.mesh == @mesh
+  claim @history.mesh == @router.mesh
   claim @history.state_at(@minute)
     == State { trails: @trails, repairs: @repairs, supplies: @supplies }
 
   // The tallies are of that history.
   claim every id, village in @network.villages {
-    tells_village(@ledgers[id].so_far, village, @mesh, @history.minutes)
+    tells_village(@ledgers[id].so_far, village, @router.mesh, @history.minutes)
   }
   claim every id, report in @tower_reports { tells_tower(report, id, @history.minutes) }
   claim every id, report in @link_reports { tells_link(report, id, @history.minutes) }
@@ -83,7 +79,7 @@ pub fn Simulation.new(network: Network, season: Season) -> Simulation fails BadP
   supplies = network.towers.map(tower => Supply(tower.power))
   Simulation {
     network,
-    mesh,
+    router: Router(mesh),
     forecast: Forecast(season.storms, season.daylight),
     repairs,
     trails,
@@ -100,7 +96,7 @@ pub fn Simulation.new(network: Network, season: Season) -> Simulation fails BadP
 pub fn Simulation.step(edit self) -> (Conditions, Damage) {
   proved require @minute < @season.minutes
   claim @minute == old @minute + 1 and identical(@network, old @network) and @season == old @season
-  claim @history.has_one_more(old @history, result.0, result.1) and @mesh == @history.mesh
+  claim @history.has_one_more(old @history, result.0, result.1) and @router.mesh == @history.mesh
 
   sky = @forecast.next()
   soak_trails(edit @trails, @network, sky, @minute)
@@ -108,12 +104,8 @@ pub fn Simulation.step(edit self) -> (Conditions, Damage) {
   power_towers(edit @supplies, edit @tower_reports, @network, sky, damage, @minute)
   links = fade_links(edit @link_reports, @network, sky, damage)
   now = Conditions { towers: @supplies.map(supply => supply.state), links }
-  if @routed != now {
-    @services = @mesh.route(now)
-    @routed = now
-  }
-
-  serve_villages(edit @ledgers, @network.villages, @services, proof_only(@mesh), proof_only(now))
+  @router.update(now)
+  serve_villages(edit @ledgers, @network.villages, @router, proof_only(now))
 
   spec latest = Minute {
     damage,
@@ -128,9 +120,16 @@ pub fn Simulation.step(edit self) -> (Conditions, Damage) {
 
     history_grows(@history, latest, @network, @season)
     prove every id, village in @network.villages {
-      tells_village(@ledgers[id].so_far, village, @mesh, @history.minutes + [latest])
+      tells_village(@ledgers[id].so_far, village, @router.mesh, @history.minutes + [latest])
     } by {
-      ledger_keeps_up(@ledgers[id], (old @ledgers)[id], village, @mesh, @history.minutes, latest)
+      ledger_keeps_up(
+        @ledgers[id],
+        (old @ledgers)[id],
+        village,
+        @router.mesh,
+        @history.minutes,
+        latest,
+      )
     }
   }
 
@@ -200,17 +199,16 @@ fn fade_links(
 fn serve_villages(
   edit ledgers: [Ledger],
   villages: [Village],
-  services: [Service],
-  mesh: ProofOnly<Mesh>,
+  router: Router,
   now: ProofOnly<Conditions>,
 ) {
-  proved require ledgers.size == villages.size, are_served(services, mesh, now)
+  proved require ledgers.size == villages.size, are_served(router.services, router.mesh, now)
   claim every id, village in villages {
-    has_entered(ledgers[id], (old ledgers)[id], village, mesh, now)
+    has_entered(ledgers[id], (old ledgers)[id], village, router.mesh, now)
   }
 
   for id, village in villages {
-    entry = entry_for(village, services[village.tower])
+    entry = entry_for(village, router.services[village.tower])
     ledgers[id].record(entry)
   }
 }

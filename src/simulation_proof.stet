@@ -2,18 +2,6 @@
 
 part of simulation
 
-// Says that each tower's service is right for these conditions.
-spec fn are_served(services: [Service], mesh: Mesh, now: Conditions) -> Bool {
-  every tower, service in services {
-    (service is :served(_)) == mesh.has_chain(now, tower)
-      and (every mbps: u32 {
-        service.delivers(mbps) == mesh.has_chain_at(now, tower, mbps)
-      })
-      and (service is not :cut_off(_, cause)
-        or (now.shows(cause) and mesh.is_responsible(now, tower, cause)))
-  }
-}
-
 spec fn is_right_entry(entry: Entry, village: Village, mesh: Mesh, now: Conditions) -> Bool {
   (entry is :lost(_)) == (not mesh.has_chain(now, village.tower))
     and (entry is :slow) == is_slow(village, mesh, now)

@@ -2,10 +2,12 @@
 // without service, traced to the tower or link responsible, and what improving one relay would
 // win back.
 
-import ./src/comparison { BadComparison, Comparison, Record, Tally, check }
+import ./src/comparison { Comparison, Record }
 import ./src/history { History }
 import ./src/plan { BadPlan, Network, Season }
+import ./src/refusals { BadComparison, check }
 import ./src/simulation { Report, Simulation }
+import ./src/tally { Tally }
 
 // Takes a network through a season, a minute at a time. Nothing is random, so to value an upgrade,
 // change the network and run the same season again. Compare village by village, since more panels

@@ -12,6 +12,14 @@ pub spec fn Record.is_of(self, network: Network, seasons: [Season]) -> Bool {
   }
 }
 
+// Says that this is the record `before`, and then the whole of `season`.
+pub spec fn Record.follows(self, before: Record, network: Network, season: Season) -> Bool {
+  @histories.last() is some(latest)
+    and identical(@histories, before.histories + [latest])
+    and latest.is_of(network, season)
+    and latest.minutes.size == season.minutes
+}
+
 // These three count one history's minutes, for a village at tower `at`.
 pub spec fn count_lost(history: History, at: Int) -> Int {
   history.minutes.count(minute => not history.mesh.has_chain(minute.conditions, at))
@@ -23,7 +31,7 @@ pub spec fn count_won(history: History, remedy: Remedy, tower: Int, at: Int) -> 
   )
 }
 
-spec fn count_beyond(history: History, at: Int) -> Int {
+pub spec fn count_beyond(history: History, at: Int) -> Int {
   history.minutes.count(
     minute => is_beyond_one_relay(at, history.mesh, minute.conditions, minute.damage)
   )
@@ -58,7 +66,7 @@ spec fn Record.is_won_in(self, report: RemedyReport, remedy: Remedy, network: Ne
     })
 }
 
-spec fn is_grid(minutes: [List<Int>], towers: Int, villages: Int) -> Bool {
+pub spec fn is_grid(minutes: [List<Int>], towers: Int, villages: Int) -> Bool {
   minutes.size == towers and every row in minutes { row.size == villages }
 }
 
@@ -66,21 +74,4 @@ pub spec fn Comparison.is_ranked_by(self, households: [u32]) -> Bool {
   is_ranking_of(@power.ranking, @power.minutes_won, households)
     and is_ranking_of(@dishes.ranking, @dishes.minutes_won, households)
     and is_ranking_of(@whole_relay.ranking, @whole_relay.minutes_won, households)
-}
-
-// Says that the arguments really have this fault.
-pub spec fn BadComparison.is_true_of(
-  self,
-  network: Network,
-  seasons: [Season],
-  households: [u32],
-) -> Bool {
-  match self {
-    :bad_network(fault) => network.has_fault(fault)
-    :wrong_household_count(villages, given) =>
-      villages == network.villages.size and given == households.size and given != villages
-    :bad_season(id, fault) => seasons.get(id) is some(season)
-      and fault.is_true_of(network, season)
-      and not network.has_fault(fault)
-  }
 }

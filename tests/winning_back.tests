@@ -1,9 +1,10 @@
 // Small networks whose figures can be worked out by hand.
 
 import ../monsoon { compare_remedies, simulate_season }
-import ../src/comparison { BadComparison, RemedyReport }
+import ../src/comparison { RemedyReport }
 import ../src/ledger { Loss }
 import ../src/plan { Network, Season }
+import ../src/refusals { BadComparison }
 import ./by_hand { a, b, breaks, c, g, lasts, network, rain, season, totals }
 
 fn ranking(report: RemedyReport) -> List<(Int, i128)> {

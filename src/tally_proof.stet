@@ -1,6 +1,6 @@
 // Why each minute and each season keeps the tally true.
 
-part of comparison
+part of tally
 
 spec fn Wins.has_size(self, villages: Int) -> Bool {
   @power.size == villages and @dishes.size == villages and @only_whole_relay.size == villages
@@ -129,14 +129,6 @@ pub spec fn Tally.tells_record(self, network: Network) -> Bool {
       @villages[id].lost_minutes == @record.lost(village.tower)
         and @villages[id].beyond_one_relay_minutes == @record.beyond(village.tower)
     })
-}
-
-// Says that this is the record `before`, and then the whole of `season`.
-pub spec fn Record.follows(self, before: Record, network: Network, season: Season) -> Bool {
-  @histories.last() is some(latest)
-    and identical(@histories, before.histories + [latest])
-    and latest.is_of(network, season)
-    and latest.minutes.size == season.minutes
 }
 
 proof fn tally_keeps_up(

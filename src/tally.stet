@@ -30,6 +30,13 @@ fn Wins.minutes(self, remedy: Remedy, village: Size) -> Int {
   }
 }
 
+// The islands that each of one tower's remedies would reconnect, during one minute.
+type Reconnected {
+  by_power: Set<IslandId> = Set(),
+  by_dishes: Set<IslandId> = Set(),
+  by_whole_relay: Set<IslandId> = Set(),
+}
+
 // The figures so far.
 pub type Tally {
   towers: List<Wins>,
@@ -110,7 +117,7 @@ fn add_wins(edit towers: [Wins], situation: Situation, villages: [Village]) -> L
   proof remedies_nest(situation)
   residents = villages_by_island(situation.islands, villages)
   var is_won = List.filled(towers.size, false)
-  var by_whole_relay = Set<IslandId>(), by_power = Set<IslandId>(), by_dishes = Set<IslandId>()
+  var reconnected = Reconnected {}
   for tower in 0..towers.size {
     // The towers so far have had this minute entered.
     invariant every done in 0..tower {
@@ -130,18 +137,16 @@ fn add_wins(edit towers: [Wins], situation: Situation, villages: [Village]) -> L
     // Only the whole relay marks an island, since it wins all that the other remedies do.
     invariant is_won_by_first(situation, tower, is_won)
 
-    situation.find_reconnected(:whole_relay, tower, edit by_whole_relay)
-    if by_whole_relay.is_empty() { continue }
-    situation.find_reconnected(:power, tower, edit by_power)
-    situation.find_reconnected(:dishes, tower, edit by_dishes)
+    situation.find_reconnected(:whole_relay, tower, edit reconnected.by_whole_relay)
+    if reconnected.by_whole_relay.is_empty() { continue }
+    situation.find_reconnected(:power, tower, edit reconnected.by_power)
+    situation.find_reconnected(:dishes, tower, edit reconnected.by_dishes)
     towers[tower].add(
-      by_power,
-      by_dishes,
-      by_whole_relay,
+      reconnected,
       residents,
       proof_only(villages.map(village => situation.islands[village.tower])),
     )
-    mark(edit is_won, by_whole_relay)
+    mark(edit is_won, reconnected.by_whole_relay)
   }
 
   is_won
@@ -150,37 +155,26 @@ fn add_wins(edit towers: [Wins], situation: Situation, villages: [Village]) -> L
 // Enters a minute for each village on the islands that the remedies reconnect.
 fn Wins.add(
   edit self,
-  by_power: Set<IslandId>,
-  by_dishes: Set<IslandId>,
-  by_whole_relay: Set<IslandId>,
+  reconnected: Reconnected,
   residents: [List<Size>],
   homes: ProofOnly<List<IslandId>>,
 ) {
   proved require @has_size(homes.size) and are_residents(residents, homes)
-  claim @has_size(homes.size) and every village, home in homes {
-    @has_one_more(
-      old self,
-      village,
-      by_whole_relay.has(home),
-      by_power.has(home),
-      by_dishes.has(home),
-    )
-  }
+  claim @has_size(homes.size)
+    and every village, home in homes { @has_entered(old self, village, home, reconnected) }
 
-  for island in by_whole_relay {
+  for island in reconnected.by_whole_relay {
     invariant @has_size(homes.size) and every village, home in homes {
-      @has_one_more(
-        old self,
-        village,
-        by_whole_relay.has(home) and not _rest.has(home),
-        by_power.has(home),
-        by_dishes.has(home),
-      )
+      if _rest.has(home) {
+        @is_unchanged(old self, village)
+      } else {
+        @has_entered(old self, village, home, reconnected)
+      }
     }
 
-    if by_power.has(island) {
+    if reconnected.by_power.has(island) {
       add_one(edit @power, residents[island])
-    } else if by_dishes.has(island) {
+    } else if reconnected.by_dishes.has(island) {
       add_one(edit @dishes, residents[island])
     } else {
       add_one(edit @only_whole_relay, residents[island])

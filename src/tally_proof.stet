@@ -16,20 +16,30 @@ spec fn Wins.exact_minutes(self, remedy: Remedy, village: Int) -> Int {
   }
 }
 
-// Says that a village has one more minute if it's `won`, in the first list that fits.
-spec fn Wins.has_one_more(
+spec fn Wins.is_unchanged(self, before: Wins, village: Int) -> Bool {
+  every remedy: Remedy {
+    @exact_minutes(remedy, village) == before.exact_minutes(remedy, village)
+  }
+}
+
+// Says that a village has one more minute if a whole relay reconnects its home, and that the minute
+// is in the first list that fits.
+spec fn Wins.has_entered(
   self,
   before: Wins,
   village: Int,
-  won: Bool,
-  by_power: Bool,
-  by_dishes: Bool,
+  home: IslandId,
+  reconnected: Reconnected,
 ) -> Bool {
-  @exact_minutes(:whole_relay, village) == before.exact_minutes(:whole_relay, village) + Int(won)
+  by_power = reconnected.by_power.has(home)
+  by_dishes = reconnected.by_dishes.has(home)
+  by_whole_relay = reconnected.by_whole_relay.has(home)
+  @exact_minutes(:whole_relay, village)
+      == before.exact_minutes(:whole_relay, village) + Int(by_whole_relay)
     and @exact_minutes(:power, village)
-      == before.exact_minutes(:power, village) + Int(won and by_power)
+      == before.exact_minutes(:power, village) + Int(by_whole_relay and by_power)
     and @exact_minutes(:dishes, village)
-      == before.exact_minutes(:dishes, village) + Int(won and not by_power and by_dishes)
+      == before.exact_minutes(:dishes, village) + Int(by_whole_relay and not by_power and by_dishes)
 }
 
 // Says that these are a tower's wins `before`, exactly one minute later.

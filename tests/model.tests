@@ -1,6 +1,6 @@
-// Compares whole reports with a slow, plain model of SPEC.md and NOTES.md. The model shares only
-// the geometry of the sky and the formula for fade with the library, so that one slip can't be in
-// both.
+// Compares whole reports with a slow, plain model of the rules in SPEC.md, README.md and NOTES.md.
+// The model shares only the geometry of the sky and the formula for fade with the library, so that
+// one slip can't be in both.
 
 import ../monsoon { compare_remedies, simulate_season }
 import ../src/chains { Wire, best_by_trying_all }
@@ -98,15 +98,18 @@ fn hours_off(tower: Tower) -> List<Bool> {
   is_off
 }
 
-// Returns a tower's state for each minute, and its lowest charge.
-fn run_tower(tower: Tower, skies: [Sky], is_broken: [Bool]) -> (List<TowerState>, F64?) {
+// These lists have an item for each minute.
+data TowerRun { states: List<TowerState>, lowest_charge_wh: F64? }
+data LinkRun { states: List<LinkState>, fades_db: List<F64> }
+
+fn run_tower(tower: Tower, skies: [Sky], is_broken: [Bool]) -> TowerRun {
   var states = is_broken.map(broken => if broken { TowerState.broken } else { :powered })
   is_off = hours_off(tower)
   for minute, broken in is_broken {
     if is_off[minute % 1440] and not broken { states[minute] = :asleep }
   }
 
-  :solar(solar) = tower.power else return (states, none)
+  :solar(solar) = tower.power else return TowerRun { states, lowest_charge_wh: none }
   battery = solar.battery
   var joules = Int(battery.initial_wh) * 3600, lowest = joules
   var is_on = battery.initial_wh >= battery.cutoff_wh
@@ -129,12 +132,94 @@ fn run_tower(tower: Tower, skies: [Sky], is_broken: [Bool]) -> (List<TowerState>
     lowest = min(lowest, joules)
   }
 
-  (states, F64(lowest) / 3600.0)
+  TowerRun { states, lowest_charge_wh: F64(lowest) / 3600.0 }
 }
 
 fn fastest(radio: Radio, fade_db: F64) -> LinkState {
   speeds = radio.modes.filter(mode => mode.margin_db + 0.001 >= fade_db).map(mode => mode.mbps)
   if speeds.max() is some(speed) { :working(speed) } else { :faded }
+}
+
+// All that happened in a season.
+data SeasonRun {
+  repairs: List<RepairReport>,
+  towers: List<TowerRun>,
+  links: List<LinkRun>,
+  // This is by minute and then by tower.
+  services: List<List<Service>>,
+}
+
+// Runs a season, with a remedy at one tower or with none. The repairs are those of the season as it
+// was, whatever the remedy.
+fn run_season(network: Network, season: Season, remedy: (Remedy, Int)?) -> SeasonRun {
+  storms = season.storms.sorted_by(storm => storm.start)
+  skies = List.filled_by(season.minutes, minute => Sky(storms, season.daylight, minute))
+  repairs = repair(network.towers, season, skies)
+  towers = List.filled_by(network.towers.size, id => {
+    is_broken = breakages(season, repairs, b => b.tower == id and b.part is :whole_tower)
+    var run = run_tower(network.towers[id], skies, is_broken)
+    for edit state in run.states {
+      if remedy == (:whole_relay, id) or (remedy == (:power, id) and state is :flat) {
+        state = :powered
+      }
+    }
+
+    run
+  })
+
+  links = List.filled_by(network.links.size, id => {
+    Link { from, to, radio } = network.links[id]
+    is_broken = breakages(
+      season,
+      repairs,
+      b => b.part == Part.radio(id) and remedy != (:whole_relay, Int(b.tower)),
+    )
+    never_fades = remedy is some((:dishes | :whole_relay, at)) and (at == from or at == to)
+    fades_db = skies.map(sky => {
+      rain = sky.rain_along(network.towers[from].place, network.towers[to].place)
+      if never_fades { 0.0 } else { radio.fade_db(rain) }
+    })
+
+    states = List.filled_by(skies.size, minute => if is_broken[minute] {
+      LinkState.broken
+    } else {
+      fastest(radio, fades_db[minute])
+    })
+
+    LinkRun { states, fades_db }
+  })
+
+  services = List.filled_by(skies.size, minute => {
+    wires = List.filled_by(links.size, id => Wire {
+      from: network.links[id].from,
+      to: network.links[id].to,
+      state: links[id].states[minute],
+    })
+
+    states = towers.map(run => run.states[minute])
+    best_by_trying_all(states, wires, network.gateway, network.uplink_mbps)
+  })
+
+  SeasonRun { repairs, towers, links, services }
+}
+
+fn tower_report(run: TowerRun) -> TowerReport {
+  TowerReport {
+    flat_minutes: run.states.count(state => state is :flat),
+    broken_minutes: run.states.count(state => state is :broken),
+    asleep_minutes: run.states.count(state => state is :asleep),
+    lowest_charge_wh: run.lowest_charge_wh,
+  }
+}
+
+fn link_report(radio: Radio, run: LinkRun) -> LinkReport {
+  when_dry = fastest(radio, 0.0)
+  LinkReport {
+    slowed_minutes: run.states.count(state => state is :working(_) and state != when_dry),
+    faded_minutes: run.states.count(state => state is :faded),
+    broken_minutes: run.states.count(state => state is :broken),
+    deepest_fade_db: run.fades_db.max() else 0.0,
+  }
 }
 
 fn village_report(village: Village, services: [Service]) -> VillageReport {
@@ -163,95 +248,21 @@ fn village_report(village: Village, services: [Service]) -> VillageReport {
 }
 
 fn plain_report(network: Network, season: Season) -> Report {
-  storms = season.storms.sorted_by(storm => storm.start)
-  skies = List.filled_by(season.minutes, minute => Sky(storms, season.daylight, minute))
-  repairs = repair(network.towers, season, skies)
-
-  var tower_states = List<List<TowerState>>(), towers = List<TowerReport>()
-  for id, tower in network.towers {
-    is_broken = breakages(season, repairs, b => b.tower == id and b.part is :whole_tower)
-    (states, lowest_charge_wh) = run_tower(tower, skies, is_broken)
-    tower_states.push(states)
-    towers.push(TowerReport {
-      flat_minutes: states.count(state => state is :flat),
-      broken_minutes: states.count(state => state is :broken),
-      asleep_minutes: states.count(state => state is :asleep),
-      lowest_charge_wh,
-    })
-  }
-
-  var wires = List<List<Wire>>(), links = List<LinkReport>()
-  for id, link in network.links {
-    is_broken = breakages(season, repairs, b => b.part == Part.radio(id))
-    (from, to) = (network.towers[link.from].place, network.towers[link.to].place)
-    fades = skies.map(sky => link.radio.fade_db(sky.rain_along(from, to)))
-    states = List.filled_by(skies.size, minute => if is_broken[minute] {
-      LinkState.broken
-    } else {
-      fastest(link.radio, fades[minute])
-    })
-
-    wires.push(states.map(state => Wire { from: link.from, to: link.to, state }))
-    links.push(LinkReport {
-      slowed_minutes: states.count(s => s is :working(_) and s != fastest(link.radio, 0.0)),
-      faded_minutes: states.count(state => state is :faded),
-      broken_minutes: states.count(state => state is :broken),
-      deepest_fade_db: fades.max() else 0.0,
-    })
-  }
-
-  services = List.filled_by(
-    skies.size,
-    minute => best_by_trying_all(
-      tower_states.map(states => states[minute]),
-      wires.map(wire => wire[minute]),
-      network.gateway,
-      network.uplink_mbps,
+  SeasonRun { repairs, towers, links, services } = run_season(network, season, remedy: none)
+  Report {
+    villages: network.villages.map(
+      village => village_report(village, services.map(at => at[village.tower]))
     ),
-  )
-  villages =
-    network.villages.map(village => village_report(village, services.map(at => at[village.tower])))
-  Report { villages, towers, links, repairs }
+    towers: towers.map(tower_report),
+    links: List.filled_by(links.size, id => link_report(network.links[id].radio, links[id])),
+    repairs,
+  }
 }
 
-// Returns whether each village has service in each minute, by minute and then by village. The
-// repairs are those of the season as it was, whatever the remedy.
+// Returns whether each village has service in each minute, by minute and then by village.
 fn service_with(network: Network, season: Season, remedy: (Remedy, Int)?) -> List<List<Bool>> {
-  storms = season.storms.sorted_by(storm => storm.start)
-  skies = List.filled_by(season.minutes, minute => Sky(storms, season.daylight, minute))
-  repairs = repair(network.towers, season, skies)
-  towers = List.filled_by(network.towers.size, id => {
-    is_broken = breakages(season, repairs, b => b.tower == id and b.part is :whole_tower)
-    run_tower(network.towers[id], skies, is_broken).0.map(state => {
-      runs = remedy == (:whole_relay, id) or (remedy == (:power, id) and state is :flat)
-      if runs { TowerState.powered } else { state }
-    })
-  })
-
-  wires = List.filled_by(network.links.size, id => {
-    Link { from, to, radio } = network.links[id]
-    is_broken = breakages(
-      season,
-      repairs,
-      b => b.part == Part.radio(id) and remedy != (:whole_relay, Int(b.tower)),
-    )
-    never_fades = remedy is some((:dishes | :whole_relay, at)) and (at == from or at == to)
-    List.filled_by(skies.size, minute => {
-      rain = skies[minute].rain_along(network.towers[from].place, network.towers[to].place)
-      fade_db = if never_fades { 0.0 } else { radio.fade_db(rain) }
-      Wire { from, to, state: if is_broken[minute] { :broken } else { fastest(radio, fade_db) } }
-    })
-  })
-
-  List.filled_by(skies.size, minute => {
-    services = best_by_trying_all(
-      towers.map(states => states[minute]),
-      wires.map(wire => wire[minute]),
-      network.gateway,
-      network.uplink_mbps,
-    )
-    network.villages.map(village => services[village.tower] is :served(_))
-  })
+  services = run_season(network, season, remedy).services
+  services.map(at => network.villages.map(village => at[village.tower] is :served(_)))
 }
 
 fn plain_ranking(minutes_won: [List<Int>], households: [u32]) -> List<Standing> {

@@ -2,34 +2,30 @@
 
 import ../monsoon { compare_remedies, simulate_season }
 import ../src/ledger { Loss, Outage }
-import ../src/plan { Link, Network, Season }
-import ../src/radio { Mode, Radio, RainLoss }
+import ../src/plan { Network, Season }
+import ../src/radio { Mode }
 import ../src/ranking { Standing }
-import ../src/repairs { Breakdown, RepairReport }
+import ../src/repairs { RepairReport }
 import ../src/skies { point }
-import ../src/weather { Daylight, Storm }
-import ./by_hand { a, breaks, g, lasts, network, rain, season }
+import ../src/weather { Daylight }
+import ./helpers { a, breaks, every_link_fades, g, network, radio_with, season, shower, solar }
 
-fn sunlit(storms: [Storm] = [], breakdowns: [Breakdown] = []) -> Season {
-  Season { ..season(storms, breakdowns), daylight: Daylight { sunrise: 0, sunset: 1440 } }
-}
+const all_day = Daylight { sunrise: 0, sunset: 1440 }
 
 test "of two links between the same towers, the slower one stands in until it fades too" {
-  var plan = Network { ..network([:mains; 2], [], [a, a]), uplink_mbps: 500 }
+  var plan = Network { ..network([:mains; 2], [(g, a); 2], [a, a]), uplink_mbps: 500 }
   plan.towers[a].place = point(5000)
-  for mode in [Mode { mbps: 100, margin_db: 10.0 }, Mode { mbps: 20, margin_db: 30.0 }] {
-    radio = Radio { rain_loss: RainLoss { k: 0.1, alpha: 1.0 }, modes: [mode] }
-    plan.links.push(Link { from: g, to: a, radio })
-  }
-
+  plan.links[0].radio = radio_with([Mode { mbps: 100, margin_db: 10.0 }], k: 0.1)
+  plan.links[1].radio = radio_with([Mode { mbps: 20, margin_db: 30.0 }], k: 0.1)
   plan.villages[0].needs_mbps = 50
   plan.villages[1].needs_mbps = 20
 
   // These fade the path by 20 dB, and then by 40.
-  wet = sunlit([
-    Storm { ..rain(10, 30), rain_mm_per_hour: 40 },
-    Storm { ..rain(30, 40), rain_mm_per_hour: 80 },
-  ])
+  storms = [
+    shower(point(2500), mm_per_hour: 40, start: 10, end: 30, width_m: 6000),
+    shower(point(2500), mm_per_hour: 80, start: 30, end: 40, width_m: 6000),
+  ]
+  wet = season(100, storms, daylight: all_day)
   villages = simulate_season(plan, wet).villages
   expect villages.map(village => (village.slow_minutes, village.lost_minutes))
     == [(20, 10), (0, 10)]
@@ -40,16 +36,10 @@ test "of two links between the same towers, the slower one stands in until it fa
 
 test "a tower with no link and no village is accepted, and can hold up the technician" {
   spare = 2
-  var plan = network([:mains; 3], [(g, a)], [a])
-  plan.towers[a].trail.walk_minutes = 10
+  var plan = network([:mains; 3], [(g, a)], [a], walk_minutes: 10)
   plan.towers[spare].trail.walk_minutes = 20
-  unlucky = sunlit(
-    [],
-    [
-      Breakdown { ..breaks(spare, 0), work_minutes: 5 },
-      Breakdown { ..breaks(a, 1), work_minutes: 5 },
-    ],
-  )
+  breakdowns = [breaks(spare, 0, work_minutes: 5), breaks(a, 1, work_minutes: 5)]
+  unlucky = season(100, [], breakdowns, all_day)
   report = simulate_season(plan, unlucky)
   expect report.repairs == [RepairReport { repaired_at: 25 }, RepairReport { repaired_at: 60 }]
   expect report.villages[0].lost_minutes == 59
@@ -58,18 +48,22 @@ test "a tower with no link and no village is accepted, and can hold up the techn
 }
 
 test "the gateway may be the only tower" {
-  alone = network([lasts(30)], [], [g])
-  expect simulate_season(alone, sunlit()).villages[0].outages
+  alone = network([solar(load_watts: 60, initial_wh: 40, recovery_wh: 20, cutoff_wh: 10)], [], [g])
+  fine = season(100, daylight: all_day)
+  expect simulate_season(alone, fine).villages[0].outages
     == [Outage { start: 30, end: 100, cause: :flat_battery(g) }]
 
-  comparison = compare_remedies(alone, [sunlit()], [2])
+  comparison = compare_remedies(alone, [fine], [2])
   expect each(comparison.power, comparison.whole_relay).ranking
     == [Standing { tower: g, household_minutes: 140 }]
   expect comparison.dishes.ranking.is_empty()
 }
 
 // One storm takes no time, and the other starts as the season ends, when this tower breaks.
-fn too_late(tower: Size) -> Season { sunlit([rain(50, 50), rain(100, 200)], [breaks(tower, 100)]) }
+fn too_late(tower: Size) -> Season {
+  storms = [every_link_fades(50, 50), every_link_fades(100, 200)]
+  season(100, storms, [breaks(tower, 100, work_minutes: 1)], all_day)
+}
 
 test "trouble that takes no time or comes too late costs nothing, but must name a real tower" {
   pair = network([:mains; 2], [(g, a)], [a])

@@ -3,11 +3,12 @@
 import ../monsoon { compare_remedies, simulate_season }
 import ../src/equipment { TowerReport }
 import ../src/ledger { Loss, Outage }
-import ../src/plan { Network, Season }
-import ../src/power { Battery, Power, Solar }
-import ../src/repairs { Breakdown }
+import ../src/plan { Network }
+import ../src/power { Power }
 import ../src/timer { Timer }
-import ./by_hand { a, b, breaks, c, g, network, rain, season, totals }
+import ./helpers {
+  a, b, breaks, breaks_for_good, c, every_link_fades, g, lost_and_beyond, network, season, solar,
+}
 
 fn sleeping(take plan: Network, tower: Int, off_at: u32, on_at: u32) -> Network {
   plan.towers[tower].timer = Timer { off_at, on_at }
@@ -17,19 +18,13 @@ fn sleeping(take plan: Network, tower: Int, off_at: u32, on_at: u32) -> Network 
 // One link from the gateway to A, which serves a village.
 fn pair(power: Power = :mains) -> Network { network([:mains, power], [(g, a)], [a]) }
 
-// It has no panels, uses 1 Wh a minute, and never has its recovery charge.
-fn battery_with(initial_wh: u32) -> Power {
-  battery = Battery { capacity_wh: 200, cutoff_wh: 0, recovery_wh: 100, initial_wh }
-  :solar(Solar { panel_watts: 0, load_watts: 60, battery })
-}
-
 // Returns a tower's minutes asleep, flat and broken.
 fn downtime(tower: TowerReport) -> (Int, Int, Int) {
   (tower.asleep_minutes, tower.flat_minutes, tower.broken_minutes)
 }
 
 test "a tower sleeps every night, and starts the season asleep" {
-  report = simulate_season(sleeping(pair(), a, 1380, 300), Season { ..season(), minutes: 2880 })
+  report = simulate_season(sleeping(pair(), a, 1380, 300), season(2880))
   expect report.villages[0].outages == [
     Outage { start: 0, end: 300, cause: :sleep(a) },
     Outage { start: 1380, end: 1740, cause: :sleep(a) },
@@ -40,15 +35,15 @@ test "a tower sleeps every night, and starts the season asleep" {
 }
 
 test "a tower wakes with the charge that it had, and power doesn't win back its sleep" {
-  plan = sleeping(pair(battery_with(60)), a, 20, 50)
-  until_waking = simulate_season(plan, Season { ..season(), minutes: 50 })
+  plan = sleeping(pair(solar(load_watts: 60, initial_wh: 60, recovery_wh: 100)), a, 20, 50)
+  until_waking = simulate_season(plan, season(50))
   expect until_waking.towers[a].lowest_charge_wh == 40.0
-  expect simulate_season(plan, season()).villages[0].outages == [
+  expect simulate_season(plan, season(100)).villages[0].outages == [
     Outage { start: 20, end: 50, cause: :sleep(a) },
     Outage { start: 90, end: 100, cause: :flat_battery(a) },
   ]
 
-  comparison = compare_remedies(plan, [season()], [1])
+  comparison = compare_remedies(plan, [season(100)], [1])
   expect comparison.power.minutes_won == [[0], [10]]
   expect comparison.whole_relay.minutes_won == [[0], [40]]
 }
@@ -56,32 +51,33 @@ test "a tower wakes with the charge that it had, and power doesn't win back its 
 test "two sleeping towers on a line cost each minute once, blamed nearest the gateway" {
   line = network([:mains; 3], [(g, a), (a, b)], [b])
   plan = sleeping(sleeping(line, a, 20, 50), b, 40, 70)
-  report = simulate_season(plan, season())
+  report = simulate_season(plan, season(100))
   expect report.villages[0].losses
     == [Loss { cause: :sleep(a), minutes: 30 }, Loss { cause: :sleep(b), minutes: 20 }]
   expect report.towers.map(tower => tower.asleep_minutes) == [0, 30, 30]
 
-  comparison = compare_remedies(plan, [season()], [1])
+  comparison = compare_remedies(plan, [season(100)], [1])
   expect comparison.whole_relay.minutes_won == [[0], [20], [20]]
-  expect totals(comparison) == [(50, 10)]
+  expect lost_and_beyond(comparison) == [(50, 10)]
 }
 
 test "a ring is only cut while both of its sides sleep" {
   ring = network([:mains; 4], [(g, a), (a, c), (c, b), (b, g)], [c])
   plan = sleeping(sleeping(ring, a, 20, 50), b, 40, 70)
-  expect simulate_season(plan, season()).villages[0].outages
+  expect simulate_season(plan, season(100)).villages[0].outages
     == [Outage { start: 40, end: 50, cause: :sleep(a) }]
 }
 
 test "a tower that breaks in its sleep counts as broken" {
-  report = simulate_season(sleeping(pair(), a, 20, 50), season([], [breaks(a, 40)]))
+  report =
+    simulate_season(sleeping(pair(), a, 20, 50), season(100, breakdowns: [breaks_for_good(a, 40)]))
   expect downtime(report.towers[a]) == (20, 0, 60)
   expect report.villages[0].losses
     == [Loss { cause: :broken_tower(a), minutes: 60 }, Loss { cause: :sleep(a), minutes: 20 }]
 }
 
 test "the gateway can sleep, and only its own whole relay wakes it" {
-  (plan, wet) = (sleeping(pair(), g, 20, 50), season([rain(40, 60)]))
+  (plan, wet) = (sleeping(pair(), g, 20, 50), season(100, [every_link_fades(40, 60)]))
   expect simulate_season(plan, wet).villages[0].losses
     == [Loss { cause: :sleep(g), minutes: 30 }, Loss { cause: :rain_fade(0), minutes: 10 }]
 
@@ -92,22 +88,22 @@ test "the gateway can sleep, and only its own whole relay wakes it" {
 }
 
 test "a season that starts in a timer's hours wakes the tower without its recovery charge" {
-  report = simulate_season(sleeping(pair(battery_with(60)), a, 1430, 10), season())
-  expect downtime(report.towers[a]) == (10, 30, 0)
+  plan = sleeping(pair(solar(load_watts: 60, initial_wh: 60, recovery_wh: 100)), a, 1430, 10)
+  expect downtime(simulate_season(plan, season(100)).towers[a]) == (10, 30, 0)
 }
 
 test "a flat tower counts as asleep in its timer's hours, so power doesn't win those" {
-  plan = sleeping(pair(battery_with(10)), a, 20, 50)
-  expect downtime(simulate_season(plan, season()).towers[a]) == (30, 60, 0)
-  expect compare_remedies(plan, [season()], [1]).power.minutes_won == [[0], [60]]
+  plan = sleeping(pair(solar(load_watts: 60, initial_wh: 10, recovery_wh: 100)), a, 20, 50)
+  expect downtime(simulate_season(plan, season(100)).towers[a]) == (30, 60, 0)
+  expect compare_remedies(plan, [season(100)], [1]).power.minutes_won == [[0], [60]]
 }
 
 test "the technician mends a sleeping tower, which then waits for its recovery charge" {
-  var plan = sleeping(pair(battery_with(60)), a, 0, 400)
-  plan.towers[a].trail.walk_minutes = 10
+  power = solar(load_watts: 60, initial_wh: 60, recovery_wh: 100)
+  plan = sleeping(network([:mains, power], [(g, a)], [a], walk_minutes: 10), a, 0, 400)
 
   // The walk starts at sunrise, in minute 360.
-  morning = Season { ..season([], [Breakdown { ..breaks(a, 300), work_minutes: 5 }]), minutes: 420 }
+  morning = season(420, breakdowns: [breaks(a, 300, work_minutes: 5)])
   expect simulate_season(plan, morning).villages[0].outages == [
     Outage { start: 0, end: 300, cause: :sleep(a) },
     Outage { start: 300, end: 375, cause: :broken_tower(a) },

@@ -3,31 +3,19 @@
 
 import ../monsoon { simulate_season }
 import ../src/equipment { LinkReport }
-import ../src/plan { Link, Network, Season, Tower }
-import ../src/radio { Mode, Radio, RainLoss }
-import ../src/skies { point, six_to_six, storm_over }
-import ../src/trails { Trail }
+import ../src/radio { Mode }
+import ../src/skies { point, storm_over }
 import ../src/weather { Point, Storm }
+import ./helpers { a, g, network, radio_with, season }
 
 const minutes = 7
 
 // The link has one mode.
 fn link_under(storm: Storm, from: Point, to: Point, k: F64, margin_db: F64) -> LinkReport {
-  trail = Trail { walk_minutes: 0, crossings: [] }
-  radio = Radio { rain_loss: RainLoss { k, alpha: 1.0 }, modes: [Mode { mbps: 10, margin_db }] }
-  network = Network {
-    towers: [
-      Tower { place: from, power: :mains, trail },
-      Tower { place: to, power: :mains, trail },
-    ],
-    links: [Link { from: 0, to: 1, radio }],
-    villages: [],
-    gateway: 0,
-    uplink_mbps: 10,
-  }
-
-  season = Season { minutes, daylight: six_to_six, storms: [storm], breakdowns: [] }
-  simulate_season(network, season).links[0]
+  var plan = network([:mains; 2], [(g, a)], [], radio_with([Mode { mbps: 10, margin_db }], k))
+  plan.towers[g].place = from
+  plan.towers[a].place = to
+  simulate_season(plan, season(minutes, [storm])).links[0]
 }
 
 test "a link stands a fade of exactly its margin, and not a hundredth of a decibel more" (

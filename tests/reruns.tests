@@ -123,16 +123,3 @@ test "listing the towers and links in another order changes no figure" (
     }
   }
 }
-
-test "timers change nothing about the repairs or the links, or any tower that has none" (
-  seed: Int,
-) {
-  (network, seasons) = random_seasons(seed, has_timers: true)
-  with_timers = simulate_season(network, seasons[0])
-  without = simulate_season(random_seasons(seed, has_timers: false).0, seasons[0])
-  expect with_timers.repairs == without.repairs and with_timers.links == without.links
-  for id, tower in network.towers {
-    expect with_timers.towers[id].broken_minutes == without.towers[id].broken_minutes
-    if tower.timer is none { expect with_timers.towers[id] == without.towers[id] }
-  }
-}

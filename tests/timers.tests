@@ -1,4 +1,4 @@
-// Small networks with timers, whose figures can be worked out by hand.
+// What a timer does to a tower and its villages, and what it leaves alone.
 
 import ../monsoon { compare_remedies, simulate_season }
 import ../src/equipment { TowerReport }
@@ -9,6 +9,7 @@ import ../src/timer { Timer }
 import ./helpers {
   a, b, breaks, breaks_for_good, c, every_link_fades, g, lost_and_beyond, network, season, solar,
 }
+import ./worlds { random_seasons }
 
 fn sleeping(take plan: Network, tower: Int, off_at: u32, on_at: u32) -> Network {
   plan.towers[tower].timer = Timer { off_at, on_at }
@@ -110,4 +111,17 @@ test "the technician mends a sleeping tower, which then waits for its recovery c
     Outage { start: 375, end: 400, cause: :sleep(a) },
     Outage { start: 400, end: 420, cause: :flat_battery(a) },
   ]
+}
+
+test "timers change nothing about the repairs or the links, or any tower that has none" (
+  seed: Int,
+) {
+  (network, seasons) = random_seasons(seed, has_timers: true)
+  with_timers = simulate_season(network, seasons[0])
+  without = simulate_season(random_seasons(seed, has_timers: false).0, seasons[0])
+  expect with_timers.repairs == without.repairs and with_timers.links == without.links
+  for id, tower in network.towers {
+    expect with_timers.towers[id].broken_minutes == without.towers[id].broken_minutes
+    if tower.timer is none { expect with_timers.towers[id] == without.towers[id] }
+  }
 }

@@ -1,6 +1,8 @@
-//! The cooperative's map. The district and all of its numbers are invented.
+//! The cooperative's map and budget. The district and all of its numbers are invented.
 
 use stet_monsoon::*;
+
+pub const BUDGET_RUPEES: u32 = 150_000;
 
 pub const BAZAAR: usize = 0;
 pub const DEURALI: usize = 1;

@@ -4,5 +4,5 @@
 set -e
 
 stet build --lib rust monsoon.stet -o dist/rust
-cargo test --offline --quiet --release --manifest-path hosts/rust/Cargo.toml --test library \
+cargo test --offline --quiet --release --manifest-path hosts/rust/Cargo.toml --test speed \
   -- --ignored --nocapture --test-threads 1

@@ -77,20 +77,26 @@ pub fn write_upgrades(
     writeln!(out, "\nHousehold-hours saved in a monsoon, averaged over {}\n", seasons.len())?;
     for valuation in &ranking {
         let saved = hours(valuation.household_minutes) / seasons.len() as f64;
-        write!(out, "{saved:8.0} h  Rs {:6}  ", valuation.upgrade.rupees())?;
+        write!(out, "{}", columns(saved, valuation.upgrade.rupees()))?;
         write_upgrade(out, valuation, seasons.len())?;
     }
     write!(out, "\nBest for a budget of Rs {BUDGET_RUPEES}: ")?;
     Ok(write_upgrade(out, best, seasons.len())?)
 }
 
+/// Returns the figures that come before an upgrade in the list.
+fn columns(hours_saved: f64, rupees: u32) -> String {
+    format!("{hours_saved:8.0} h  Rs {rupees:6}  ")
+}
+
 /// Ends a line with an upgrade, and names under it each village that it leaves worse off.
 fn write_upgrade(out: &mut impl Write, valuation: &Valuation, monsoons: usize) -> io::Result<()> {
     writeln!(out, "{}", valuation.upgrade.describe())?;
+    let past_columns = " ".repeat(columns(0.0, 0).len());
     for &(village, minutes) in &valuation.worse_off {
         let (name, _) = district::VILLAGES[village];
         let extra = hours(minutes) / monsoons as f64;
-        writeln!(out, "{:23}but {name} loses {extra:.1} h more", "")?;
+        writeln!(out, "{past_columns}but {name} loses {extra:.1} h more")?;
     }
     Ok(())
 }

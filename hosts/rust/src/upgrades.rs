@@ -4,6 +4,11 @@ use crate::district::{self, TOWER_NAMES};
 use std::cmp::Reverse;
 use stet_monsoon::{simulate_season, stet, BadPlan, Network, Power, Season};
 
+// What each kind of work adds.
+const PANELS_WATTS: u32 = 300;
+const BATTERY_WH: u32 = 2400;
+const DISHES_DB: f64 = 6.0;
+
 #[derive(Clone, Copy, Debug, PartialEq)]
 pub enum Work {
     Panels,
@@ -28,9 +33,9 @@ impl Upgrade {
 
     pub fn describe(self) -> String {
         let work = match self.work {
-            Work::Panels => "300 W more panels",
-            Work::Battery => "2.4 kWh more battery",
-            Work::Dishes => "6 dB larger dishes",
+            Work::Panels => format!("{PANELS_WATTS} W more panels"),
+            Work::Battery => format!("{} kWh more battery", f64::from(BATTERY_WH) / 1000.0),
+            Work::Dishes => format!("{DISHES_DB} dB larger dishes"),
         };
         format!("{work} at {}", TOWER_NAMES[self.tower])
     }
@@ -40,12 +45,14 @@ impl Upgrade {
         let mut network = network.clone();
         let Power::Solar(solar) = &mut network.towers[self.tower].power else { return None };
         match self.work {
-            Work::Panels => solar.panel_watts += 300,
-            Work::Battery => solar.battery = district::battery(solar.battery.capacity_wh + 2400),
+            Work::Panels => solar.panel_watts += PANELS_WATTS,
+            Work::Battery => {
+                solar.battery = district::battery(solar.battery.capacity_wh + BATTERY_WH)
+            }
             Work::Dishes => {
                 for link in &mut network.links {
                     if link.from == self.tower || link.to == self.tower {
-                        link.radio.modes.iter_mut().for_each(|mode| mode.margin_db += 6.0);
+                        link.radio.modes.iter_mut().for_each(|mode| mode.margin_db += DISHES_DB);
                     }
                 }
             }

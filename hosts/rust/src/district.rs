@@ -14,17 +14,26 @@ pub const KHARKA: usize = 5;
 pub const TOWER_NAMES: [&str; 6] =
     ["Bazaar", "Deurali", "Kot Danda", "Thulo Lekh", "Chautara", "Kharka"];
 
-/// Each village's name, and the tower that serves it.
-pub const VILLAGES: [(&str, usize); 5] = [
-    ("Besigaun", DEURALI),
-    ("Pipalbot", KOT_DANDA),
-    ("Salleri", CHAUTARA),
-    ("Dandagaun", THULO_LEKH),
-    ("Tatopani", KHARKA),
+/// A village, as the cooperative knows it.
+pub struct Settlement {
+    pub name: &'static str,
+    /// The tower that serves it.
+    pub tower: usize,
+    pub households: u32,
+}
+
+pub const VILLAGES: [Settlement; 5] = [
+    Settlement { name: "Besigaun", tower: DEURALI, households: 180 },
+    Settlement { name: "Pipalbot", tower: KOT_DANDA, households: 95 },
+    Settlement { name: "Salleri", tower: CHAUTARA, households: 420 },
+    Settlement { name: "Dandagaun", tower: THULO_LEKH, households: 60 },
+    Settlement { name: "Tatopani", tower: KHARKA, households: 25 },
 ];
 
-/// How many households each of those villages has.
-pub const HOUSEHOLDS: [u32; 5] = [180, 95, 420, 60, 25];
+/// Returns each village's households, in the order of the network's villages.
+pub fn households() -> Vec<u32> {
+    VILLAGES.iter().map(|village| village.households).collect()
+}
 
 pub fn km(east: i32, north: i32) -> Point {
     Point { east_m: east * 1000, north_m: north * 1000 }
@@ -79,7 +88,9 @@ pub fn network() -> Network {
             link(KOT_DANDA, THULO_LEKH, 24.0),
             link(THULO_LEKH, KHARKA, 21.0),
         ],
-        villages: VILLAGES.map(|(_, tower)| Village { tower, needs_mbps: 100 }).into(),
+        villages: VILLAGES
+            .map(|Settlement { tower, .. }| Village { tower, needs_mbps: 100 })
+            .into(),
         gateway: BAZAAR,
         uplink_mbps: 500,
     }

@@ -9,11 +9,11 @@ use stet_monsoon::Season;
 const MONSOONS: u64 = 5;
 
 fn main() -> Result<(), Box<dyn Error>> {
-    let network = district::network();
+    let (network, households) = (district::network(), district::households());
     let seasons: Vec<Season> =
         (1..=MONSOONS).map(|seed| weather::monsoon(&network, seed)).collect();
     let out = &mut stdout();
     write_losses(out, &network, &seasons[0])?;
-    write_remedies(out, &network, &seasons, &district::HOUSEHOLDS)?;
-    write_upgrades(out, &network, &seasons, &district::HOUSEHOLDS)
+    write_remedies(out, &network, &seasons, &households)?;
+    write_upgrades(out, &network, &seasons, &households)
 }

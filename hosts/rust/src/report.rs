@@ -1,6 +1,6 @@
 //! Writes the three parts of the planner's report.
 
-use crate::district::{self, BUDGET_RUPEES};
+use crate::district::{self, Settlement, BUDGET_RUPEES, VILLAGES};
 use crate::upgrades::{self, Valuation};
 use crate::weather;
 use std::error::Error;
@@ -18,7 +18,7 @@ pub fn write_losses(
 ) -> Result<(), Box<dyn Error>> {
     writeln!(out, "One monsoon of {} days, with the network as it is", weather::DAYS)?;
     let report = simulate_season(network, season)?;
-    for ((name, _), village) in district::VILLAGES.iter().zip(&report.villages) {
+    for (Settlement { name, .. }, village) in VILLAGES.iter().zip(&report.villages) {
         let (lost, slow) = (village.lost_hours()?, hours(village.slow_minutes));
         writeln!(out, "\n{name}: {lost:.1} h without service, {slow:.1} h slow")?;
         for loss in &village.losses {
@@ -55,7 +55,7 @@ pub fn write_remedies(
     }
 
     writeln!(out, "\nHours beyond one relay, over all {} monsoons\n", seasons.len())?;
-    for ((name, _), village) in district::VILLAGES.iter().zip(&comparison.villages) {
+    for (Settlement { name, .. }, village) in VILLAGES.iter().zip(&comparison.villages) {
         let (beyond, lost) = (hours(village.beyond_one_relay_minutes), hours(village.lost_minutes));
         writeln!(out, "{beyond:8.1} h  {name}, of {lost:.1} h without service")?;
     }
@@ -94,7 +94,7 @@ fn write_upgrade(out: &mut impl Write, valuation: &Valuation, monsoons: usize) -
     writeln!(out, "{}", valuation.upgrade.describe())?;
     let past_columns = " ".repeat(columns(0.0, 0).len());
     for &(village, minutes) in &valuation.worse_off {
-        let (name, _) = district::VILLAGES[village];
+        let name = VILLAGES[village].name;
         let extra = hours(minutes) / monsoons as f64;
         writeln!(out, "{past_columns}but {name} loses {extra:.1} h more")?;
     }

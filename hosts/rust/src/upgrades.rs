@@ -124,11 +124,24 @@ pub fn rank(
 #[cfg(test)]
 mod tests {
     use super::*;
-    use crate::district::{km, CHAUTARA, KHARKA, KOT_DANDA, THULO_LEKH};
+    use crate::district::{km, CHAUTARA, KHARKA, KOT_DANDA, THULO_LEKH, VILLAGES};
     use crate::weather;
     use stet_monsoon::{Battery, Daylight, Storm};
 
     const ONE_EACH: [u32; 5] = [1; 5];
+
+    fn village(name: &str) -> usize {
+        VILLAGES.iter().position(|village| village.name == name).unwrap()
+    }
+
+    /// Gives these villages their households, and the others none.
+    fn households_only_in(villages: &[(&str, u32)]) -> Vec<u32> {
+        let mut households = vec![0; VILLAGES.len()];
+        for &(name, count) in villages {
+            households[village(name)] = count;
+        }
+        households
+    }
 
     /// Returns the ranked upgrades, with the household-minutes that each saves.
     fn savings(
@@ -183,7 +196,8 @@ mod tests {
         let [season] = two_days(vec![Storm { duration: 7200, ..darkness_over_thulo_lekh() }]);
         let seasons = [Season { minutes: 7200, ..season }];
         let battery = Upgrade { tower: THULO_LEKH, work: Work::Battery };
-        for one_village in [[0, 0, 0, 1, 0], [0, 0, 0, 0, 1]] {
+        for name in ["Dandagaun", "Tatopani"] {
+            let one_village = households_only_in(&[(name, 1)]);
             assert_eq!(
                 savings(&district::network(), &seasons, &one_village, u32::MAX),
                 [(battery, 3292)]
@@ -236,12 +250,13 @@ mod tests {
     #[test]
     fn a_market_town_outweighs_two_hamlets() {
         // Chautara's 1,440 Wh last 2,468 whole minutes. Thulo Lekh is dark for longer, and serves
-        // the last two villages.
+        // Dandagaun and Tatopani.
         let dark_town = Storm { from: km(11, 4), to: km(11, 4), ..darkness_over_thulo_lekh() };
         let seasons = two_days(vec![darkness_over_thulo_lekh(), dark_town]);
+        let households = households_only_in(&[("Salleri", 100), ("Dandagaun", 7), ("Tatopani", 3)]);
         let battery = |tower| Upgrade { tower, work: Work::Battery };
         assert_eq!(
-            savings(&district::network(), &seasons, &[0, 0, 100, 7, 3], 140_000),
+            savings(&district::network(), &seasons, &households, 140_000),
             [(battery(CHAUTARA), 100 * (2880 - 2468)), (battery(THULO_LEKH), 10 * (2880 - 1645))]
         );
     }
@@ -267,17 +282,16 @@ mod tests {
     fn a_village_is_worse_off_by_what_it_loses_over_all_the_monsoons_together() {
         let network = district::network();
         let seasons: Vec<_> = (1..=5).map(|seed| weather::monsoon(&network, seed)).collect();
-        let extra_minutes = |tower, seasons: &[Season], village: usize| {
+        let extra_minutes = |tower, seasons: &[Season], name| {
             let improved = Upgrade { tower, work: Work::Battery }.apply(&network).unwrap();
-            lost_minutes(&improved, seasons).unwrap()[village]
-                - lost_minutes(&network, seasons).unwrap()[village]
+            lost_minutes(&improved, seasons).unwrap()[village(name)]
+                - lost_minutes(&network, seasons).unwrap()[village(name)]
         };
-        let (pipalbot, dandagaun, tatopani) = (1, 3, 4);
-        assert_eq!(extra_minutes(KOT_DANDA, &seasons, dandagaun), 2577);
-        assert_eq!(extra_minutes(KOT_DANDA, &seasons, tatopani), 2877);
+        assert_eq!(extra_minutes(KOT_DANDA, &seasons, "Dandagaun"), 2577);
+        assert_eq!(extra_minutes(KOT_DANDA, &seasons, "Tatopani"), 2877);
 
         // So the demo doesn't name Pipalbot.
-        assert_eq!(extra_minutes(CHAUTARA, &seasons[2..3], pipalbot), 58);
-        assert_eq!(extra_minutes(CHAUTARA, &seasons, pipalbot), -409);
+        assert_eq!(extra_minutes(CHAUTARA, &seasons[2..3], "Pipalbot"), 58);
+        assert_eq!(extra_minutes(CHAUTARA, &seasons, "Pipalbot"), -409);
     }
 }

@@ -23,7 +23,7 @@ fn no_upgrade_is_listed_for_fine_weather() {
     let daylight = Daylight { sunrise: 360, sunset: 1080 };
     let fine = Season { minutes: 2 * 1440, daylight, storms: vec![], breakdowns: vec![] };
     let mut out = Vec::new();
-    write_upgrades(&mut out, &district::network(), &[fine], &district::HOUSEHOLDS).unwrap();
+    write_upgrades(&mut out, &district::network(), &[fine], &district::households()).unwrap();
     assert_eq!(String::from_utf8(out).unwrap(), "\nNo upgrade within the budget would help.\n");
 }
 
@@ -51,7 +51,9 @@ fn warnings(before: &Network, after: &Network, seasons: &[Season; 2]) -> Vec<Str
         }
     }
     (district::VILLAGES.iter().zip(extra_minutes).filter(|&(_, extra)| extra > 0))
-        .map(|((name, _), extra)| format!("but {name} loses {:.1} h more", extra as f64 / 120.0))
+        .map(|(village, extra)| {
+            format!("but {} loses {:.1} h more", village.name, extra as f64 / 120.0)
+        })
         .collect()
 }
 

@@ -51,7 +51,7 @@ fn switching_the_solar_towers_off_at_night_saves_waking_hours() {
 fn timers_triple_the_whole_relay_figure_at_chautara() {
     let thousands_of_hours = [district::network(), district_with_timers()].map(|network| {
         let seasons = [weather::monsoon(&network, 1)];
-        let found = compare_remedies(&network, &seasons, &district::HOUSEHOLDS).unwrap();
+        let found = compare_remedies(&network, &seasons, &district::households()).unwrap();
         let (_, won) = *ranking(&found.whole_relay).iter().find(|each| each.0 == CHAUTARA).unwrap();
         (won as f64 / 60_000.0).round()
     });

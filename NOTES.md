@@ -31,8 +31,6 @@
 - Each village is served by one tower. A plan is refused if a village has no chain even when
   everything works, though a tower with no village needs none.
 - Links carry traffic both ways, and traffic finds another chain at once.
-- A mode stands a fade of up to 0.001 dB over its margin, so that rounding doesn't drop a link
-  that's exactly at it.
 - Every day has the same sunrise and sunset, and a clear sky's sun follows half a sine wave between
   them. Overlapping clouds each block their share of the light that's left.
 - In each minute, a storm counts as being where it is at the minute's start.

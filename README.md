@@ -1,70 +1,41 @@
 # Monsoon Over the Relay Towers
 
-A library, written in Stet and called from Rust, that takes a network of solar-powered radio relays
-through a monsoon, a minute at a time. Storms drift over the map, rain slows and drops links, cloud
-drains batteries, and a technician walks out to breakdowns when the trails allow. It returns each
-village's hours without service, traced to the tower or link responsible. A second call says what
-improving each relay would win back.
+This library helps a planner to choose which radio relay to improve before the monsoon. It takes a
+network of solar-powered relays through a season, a minute at a time. Rain slows and drops links,
+cloud drains batteries, and a technician walks out to breakdowns when the trails allow. It's written
+in Stet and called from Rust.
 
-## Run the demo
+## Find out what a season costs
+
+`simulate_season` returns each village's time without service, traced to the tower or link
+responsible. `compare_remedies` says how much of that time improving each relay would win back.
+
+Build the crate, and add `stet_monsoon = { path = "dist/rust" }` to your dependencies, with the path
+from your own crate. To ship it, write `release` in place of `build`, which also checks the proofs.
 
     stet build --lib rust monsoon.stet -o dist/rust
-    cargo run --manifest-path hosts/rust/Cargo.toml
 
-The planner in hosts/rust keeps an invented district's map, costs and weather. It prints what each
-village loses in one monsoon, and what each remedy would win back in five. Then it ranks the priced
-upgrades by the net household-hours that they save in the same five. Under each, it names every
-village that would be worse off, with the extra hours that it would lose in an average monsoon:
-
-    Besigaun: 154.7 h without service, 1.5 h slow
-       144.9 h  flat battery at Deurali
-         9.7 h  breakdown at Deurali
-         0.1 h  rain on Bazaar - Deurali
-    …
-    Power
-      613248 h  Chautara
-      198802 h  Deurali
-    …
-      1033.8 h  Pipalbot, of 1761.5 h without service
-    …
-        4716 h  Rs 140000  2.4 kWh more battery at Kot Danda
-                           but Dandagaun loses 8.6 h more
-                           but Tatopani loses 9.6 h more
-    …
-    Best for a budget of Rs 150000: 300 W more panels at Chautara
-
-An enlarged battery is valued like every other in the district: its cutoff is at 20% of its new
-capacity, its recovery charge is at 30%, and it starts full.
-
-`sh test/hosts.sh` runs the Rust tests, and `sh slow/speed.sh` times the two calls.
-
-## Call it
-
-Add `stet_monsoon = { path = "dist/rust" }` to your dependencies, with the path from your own crate.
-For a crate to ship, write `release` in place of `build` above, which also checks the proofs.
+This program takes one relay through a day. Its battery goes flat before dawn, and a storm crosses
+its link in the afternoon.
 
 ```rust
 use stet_monsoon::*;
 
 fn main() -> Result<(), Box<dyn std::error::Error>> {
     let at = |east_m, north_m| Point { east_m, north_m };
-    let trail = |walk_minutes| Trail { walk_minutes, crossings: vec![] };
+    let tower = |place, power, walk_minutes| {
+        Tower { place, power, trail: Trail { walk_minutes, crossings: vec![] }, timer: None }
+    };
     let battery = Battery { capacity_wh: 1200, cutoff_wh: 240, recovery_wh: 360, initial_wh: 400 };
-    let solar = Solar { panel_watts: 200, load_watts: 35, battery };
+    let solar = Power::Solar(Solar { panel_watts: 200, load_watts: 35, battery });
     let radio = Radio {
         rain_loss: RainLoss { k: 0.0177, alpha: 1.214 },
         modes: vec![Mode { mbps: 300, margin_db: 6.0 }, Mode { mbps: 30, margin_db: 20.0 }],
     };
 
-    // The relay is switched off from 23:00 until 05:00.
-    let timer = Some(Timer { off_at: 23 * 60, on_at: 5 * 60 });
-
     // Towers and links are named by their positions in these lists.
     let network = Network {
-        towers: vec![
-            Tower { place: at(0, 0), power: Power::Mains, trail: trail(0), timer: None },
-            Tower { place: at(10_000, 0), power: Power::Solar(solar), trail: trail(180), timer },
-        ],
+        towers: vec![tower(at(0, 0), Power::Mains, 0), tower(at(10_000, 0), solar, 180)],
         links: vec![Link { from: 0, to: 1, radio }],
         villages: vec![Village { tower: 1, needs_mbps: 100 }],
         gateway: 0,
@@ -89,52 +60,37 @@ fn main() -> Result<(), Box<dyn std::error::Error>> {
         println!("{} minutes: {:?}", loss.minutes, loss.cause);
     }
 
-    // What would improving one relay win back? The one village has 120 households.
+    // What would improving the relay win back? The one village has 120 households.
     let comparison = compare_remedies(&network, &[season], &[120])?;
-    for standing in &comparison.dishes.ranking {
-        println!("dishes at {}: {} household-minutes", standing.tower, standing.household_minutes);
+    let (relay, village) = (1, 0);
+    println!("power wins back {} minutes", comparison.power.minutes_won[relay][village]);
+    println!("dishes win back {} minutes", comparison.dishes.minutes_won[relay][village]);
+    for Standing { tower, household_minutes } in &comparison.power.ranking {
+        println!("power at tower {tower} is worth {household_minutes} household-minutes");
     }
-    let (tower, village) = (1, 0);
-    println!("power wins back {} minutes", comparison.power.minutes_won[tower][village]);
-    println!("{} are beyond one relay", comparison.villages[village].beyond_one_relay_minutes);
     Ok(())
 }
 ```
 
-`simulate_season`'s report also has each village's outages in order of time and its minutes of slow
-service, each tower's and link's own downtime, and when each repair was done. `cargo doc` describes
-the types, and NOTES.md has the rules for blame, repairs and winning back.
+It prints:
 
-A plan whose parts don't fit, such as a link to a missing tower, fails with a `BadPlan`. An
-impossible number, such as a recovery charge above the capacity, is rejected as an
-`InvalidArgument`. `compare_remedies` fails with a `BadComparison`, which holds the network's
-`BadPlan`, or a season's along with its position, or says that the households don't match the
-villages in number.
+```text
+4.3 hours without service
+222 minutes: FlatBattery(1)
+35 minutes: RainFade(0)
+power wins back 222 minutes
+dishes win back 35 minutes
+power at tower 1 is worth 26640 household-minutes
+```
 
-The model leaves out terrain, the ageing of batteries, and villages competing for a link's speed.
+The report also has each village's outages and slow minutes, each tower's and link's own downtime,
+and the time of each repair. `cargo doc` describes the types, and NOTES.md has the finer rules.
 
-## Switch a tower off at night
+A plan whose parts don't fit, such as a link to a missing tower, fails with a `BadPlan`, or with a
+`BadComparison` from the second call. An impossible number, such as a recovery charge above the
+capacity, is rejected as an `InvalidArgument`.
 
-Any tower may have a `Timer`, as the relay above does, even the gateway or one on the mains. It puts
-the tower to sleep every day, from `off_at` until just before `on_at`. Those are two different
-minutes of the day, from 0 to 1,439, and anything else is an `InvalidArgument`.
-
-A sleeping tower carries no traffic and draws nothing, and its panels still charge its battery. It
-wakes without waiting for more charge. But if it had gone flat or broken down, it still needs its
-recovery charge to restart.
-
-Minutes that a village loses to it are lost like any others, with the cause `Cause::Sleep(tower)`,
-and the tower's report has its `asleep_minutes`. So a timer can raise `lost_hours` and still be
-worth having. To count just the waking hours, go through a village's `outages`. With the demo's
-solar towers off from 23:00 to 05:00, the first monsoon's losses in waking hours fall from 928
-village-hours to 562, while the total rises from 1,341 to 3,562.
-
-## Winning back isn't blame
-
-Blame gives each lost minute to one failure, whatever else was down. So it can point at the wrong
-relay. In the demo's first monsoon, Deurali's battery is blamed for 579 village-hours and Thulo
-Lekh's for 205. Yet mains power would save 145 at Deurali and 204 at Thulo Lekh, because other
-towers go flat along with Deurali.
+### The remedies
 
 `compare_remedies` tries three remedies at every tower, one at a time:
 
@@ -144,62 +100,62 @@ towers go flat along with Deurali.
   own radios always work.
 
 A remedy wins back a lost minute if the village would have had service in it, at any speed, with
-that remedy alone. What the minute was blamed on doesn't matter. A minute that no remedy at any
-tower wins back is *beyond one relay*.
+that remedy alone and all else as it was. A minute that no remedy at any tower wins back is *beyond
+one relay*. The towers are ranked by household-minutes, which are each village's minutes times its
+households, added up. With 200 towers, comparing usually takes up to 3 times as long as simulating,
+and took 4.5 times in the worst case that we could contrive.
 
+### Timers
+
+Any tower may have a `Timer`, which puts it to sleep every day from `off_at` until just before
+`on_at`. Those must be two different minutes of the day, from 0 to 1,439. Minutes that a village
+loses to it are lost like any others, with the cause `Cause::Sleep(tower)`.
+
+## Run the demo
+
+    cargo run --manifest-path hosts/rust/Cargo.toml
+
+Once the crate is built, this runs a planner for an invented district, which you can copy. It prints
+what each village loses in one monsoon, and what each remedy would win back in five. Then it ranks
+priced upgrades by the household-hours that they save in an average monsoon, and ends like this:
+
+        4716 h  Rs 140000  2.4 kWh more battery at Kot Danda
+                           but Dandagaun loses 8.6 h more
+                           but Tatopani loses 9.6 h more
+    …
+    Best for a budget of Rs 150000: 300 W more panels at Chautara
+
+## Before you trust a figure
+
+- **Blame can point at the wrong relay,** since mending one failure may only uncover another. In the
+  demo's first monsoon, Deurali's battery is blamed for 579 village-hours and Thulo Lekh's for 205.
+  Yet mains power would save 145 at Deurali and 204 at Thulo Lekh. Go by what's won back.
 - **Don't add the figures of different remedies,** at one tower or at several. They may win the same
   minutes, and two together may win minutes that neither wins alone.
-- **The technician's time isn't counted.** Really preventing a breakdown would also free the
-  technician for other repairs, but here everything else stays as it was in each minute.
-- **Power and dishes are ceilings.** Real panels, batteries or dishes may save less, and more panels
-  or battery can even cost a village hours, as the next section shows. The whole relay isn't a
-  ceiling, since freeing the technician can save far more.
-
-With 200 towers and as many villages, the call took 1.2 to 3 times as long as simulating the same
-seasons, on lines, grids, stars and wheels. The worst that we could contrive took 4.5 times as long:
-198 flat relays side by side, any of which would bring back all 200 villages.
-
-## An upgrade can cost a village hours
-
-More panels or battery change when a relay goes flat and when it restarts. A village behind two
-relays that go flat together loses those minutes once. Improve one of them, and they fall out of
-step, so the village can be cut off by each in turn. A larger battery with a higher recovery charge
-also takes longer to restart once it's flat.
-
-Take a line G–A–B for 100 clear days, with daylight from 06:00 to 18:00. The gateway G is on the
-mains. A and B each serve a village, and have 80 W of panels, a load of 35 W and a full battery of
-1,200 Wh, with a cutoff of 240 and a recovery charge of 600. Each village loses 37,973 minutes. With
-90 W at A, its village loses 25,103, but B's loses 45,713.
-
-The remedies' figures never show such a loss, and a total can hide it. So to value an upgrade,
-change the network, simulate the same seasons again, and **compare village by village,** as the demo
-does.
-
-## Three limits that can mislead
-
+- **Power and dishes are ceilings, and the whole relay isn't.** Real panels, batteries or dishes may
+  save less. Really preventing a breakdown may save far more, since it also frees the technician.
+- **More panels or battery can cost a village hours.** Two relays that went flat together fall out
+  of step, and cut it off in turn. On one line of two relays, 10 W more at the first cut its own
+  village's loss from 37,973 minutes to 25,103, and raised the next one's from 37,973 to 45,713. A
+  higher recovery charge also delays a restart. No remedy's figure shows such a loss, so simulate
+  the changed network in the same seasons and compare village by village, as the demo does.
+- **Planned sleep counts as a loss.** With the demo's solar towers off from 23:00 to 05:00, its
+  first monsoon's losses rise from 1,341 village-hours to 3,562, though those in waking hours fall
+  from 928 to 562. The whole-relay figures then mostly measure taking the timer off, and Chautara's
+  rises from about 98,000 household-hours to 291,000. If the timers are to stay, go by power and
+  dishes, or count the waking hours in each village's `outages`.
+- **No remedy wins back slow minutes.** A village that needs 50 Mbps and gets 1 Mbps all day leaves
+  the dishes ranking empty. So read its `slow_minutes` too, or leave out the modes that are too slow
+  to use, which puts the link down for every village behind it.
 - **A small, fast cell can jump over a link or a crossing,** since storms are looked at once a
-  minute. One that's 800 m wide and drifts 1 km a minute closed a trail for three days, and didn't
-  close it at all when it started 500 m further on. Keep each cell's rain several times as wide as
-  the distance that it drifts in a minute, by widening it or slowing it down. Even then its very
-  edge can miss. To be sure that a place is hit, add a short storm that stands still over it.
-- **With timers, the whole-relay figures mostly measure taking the timer off,** since they count
-  planned sleep like any other loss. With the demo's solar towers off from 23:00 to 05:00,
-  Chautara's figure for the first monsoon rises from about 98,000 household-hours to 291,000. If the
-  timers are to stay, go by the power and dishes figures, which keep them. Or simulate the improved
-  network with its timers, and count the waking hours in each village's `outages`.
-- **No remedy wins back slow minutes,** since they aren't lost minutes. A village that needs
-  50 Mbps, and gets 1 Mbps through a whole day of rain, leaves the dishes ranking empty. So read
-  each village's `slow_minutes` too, and simulate again with larger dishes to see what they'd save.
-  Or leave out the modes that are too slow to use, so that the link counts as down in those minutes,
-  for every village behind it.
+  minute. Keep each cell's rain several times as wide as the distance that it drifts in a minute.
+  Even then its edge can miss, so to be sure of a hit, add a short storm that stands still.
+- **The model leaves out** terrain, ageing batteries, and villages competing for a link's speed.
 
 ## What's proved
 
-These rules are proved for every minute of every report that `simulate_season` returns.
-src/history.stet and proved.stet state them exactly.
-
-The weather is only tested, for both calls: when and where each storm is, and how much rain, sun and
-fade there is. The rules say what follows from that weather.
+These rules are proved for every minute of every report that `simulate_season` returns, given its
+weather. src/history.stet and proved.stet state them exactly.
 
 - **Service.** A village loses a minute exactly when no chain of powered towers and working links
   reaches the gateway during that minute. A minute is slow exactly when it has a chain, but none
@@ -209,7 +165,7 @@ fade there is. The rules say what follows from that weather.
   that cause's minutes.
 - **Fair blame.** The tower or link that's blamed for an outage was down throughout it, for the
   reason given. It's the failure nearest the gateway, on whichever of the village's chains had the
-  fewest failures. Choosing between chains that tie is only tested.
+  fewest failures.
 - **Recovery.** A solar tower that went flat, broke down or started the season below its cutoff
   restarts only at its recovery charge, even if it has slept since. Apart from that wait, a tower
   runs whenever it's awake, isn't broken and has the charge for that minute.
@@ -227,7 +183,7 @@ fade there is. The rules say what follows from that weather.
   at its tower. Trips follow the order in NOTES.md, and the technician is idle only at night, on a
   closed trail, or with nothing to reach.
 - **Links.** A link that isn't broken runs in the fastest mode that can stand that minute's fade on
-  its own path, to within 0.001 dB, and is down only if none can.
+  its own path, and is down only if none can. A mode stands up to 0.001 dB over its margin.
 - **The other reports.** These figures are exact: each tower's flat, broken and sleeping minutes,
   each link's faded and broken minutes, and each repair's time and closed-trail minutes.
 
@@ -258,24 +214,22 @@ That's true of any call that returns an answer.
 
 ## What's only tested
 
-- When a storm starts and ends, where it is, how much rain, shade and fade it brings, and how strong
-  the sun is by day.
-- Which chain is blamed when several have equally few failures. That's compared with trying every
-  chain of small random networks.
-- A tower's lowest charge, a link's slowed minutes and deepest fade, and `lost_hours`.
-- That the largest loss is listed first, and that an outage isn't split while its cause stays the
-  same.
-- That listing the towers or links in another order changes no figure of what's won back.
-- How long the calls take, and that no order of the links takes more than about twice as long as
-  another. slow/speed.sh tests those.
-- That a call doesn't panic, that impossible numbers from Rust are rejected, and the Rust planner,
-  including its battery limits and the villages that it names as worse off.
+The weather is only tested, for both calls. That covers when and where each storm is, and how much
+rain, shade, sun and fade there is. Tests alone also check these:
 
-tests/model.tests also compares both calls' whole answers, for small random networks and seasons,
-with and without timers, against a slow and plain model. It shares the weather's formulas, which
-have tests of their own.
+- The right chain is blamed when several have equally few failures.
+- A tower's lowest charge, a link's slowed minutes and deepest fade, and `lost_hours` are right.
+- The largest loss is listed first, and an outage isn't split while its cause stays the same.
+- The order of the towers and links changes no figure of what's won back.
+- A comparison with several faults is refused in the order that NOTES.md gives.
+- A call doesn't panic, and impossible numbers from Rust are rejected.
+- The demo keeps its rules in NOTES.md, and the example above prints what's shown.
 
-## What's checked at run time
+tests/model.tests compares both calls' whole answers on small random plans with a slow, plain model,
+which shares the weather's formulas.
 
-Panels never make more than their rating, which is checked on every call. So are the overflows and
-indexes that aren't proved. A check that failed would come back as an error.
+Every call checks that panels make no more than their rating, and checks the sums and indexes that
+aren't proved. A check that failed would come back as an error.
+
+`stet prove` checks the proofs, and `stet test --scripts` runs the Stet and Rust tests. On a quiet
+machine, `sh slow/speed.sh` tests how long the calls take, with the links in several orders.

@@ -1,4 +1,4 @@
-// The examples that the README gives of figures that can mislead a planner.
+// Examples of the figures that the README warns a planner about.
 
 import ../monsoon { compare_remedies, simulate_season }
 import ../src/plan { Network }
